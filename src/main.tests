@@ -1,0 +1,51 @@
+// These tests run the real main on a simulated machine, where waiting takes no time.
+import extra/tui
+import server/scenarios { HostProcess, becomes_true, run_command, start_command, wait }
+
+fn screen(game: HostProcess) -> Text {
+  var pane = tui.Pane.new(80, 24, 0)
+  _ = pane.push(game.terminal_output().bytes)
+  pane.frame(0).text()
+}
+
+fn start_game(arguments: Str) -> HostProcess {
+  game = start_command(arguments, has_terminal: true)
+  expect becomes_true(1s, () => screen(game).contains("▲"))
+  game
+}
+
+fn first_letter(game: HostProcess) -> u8 { screen(game)[0] }
+
+test "the letter that's caught is the one on the screen, however close to a tick" with scenarios {
+  scenarios.run(main, autostart: false, () => {
+    game = start_game("")
+    for delay in 200..250 {
+      wait(Duration.from_ms(delay))
+      seen = first_letter(game)
+      game.type_text(" ")
+      wait(500ms)
+      expect first_letter(game) == seen
+      game.type_text(" ")
+    }
+
+    game.type_text("q")
+    expect game.wait_for_exit(1s) == 0
+  })
+}
+
+test "Ctrl-C and SIGTERM aren't a success" with scenarios {
+  scenarios.run(main, autostart: false, () => {
+    first = start_game("")
+    second = start_game("")
+    first.type_text("\x03")
+    second.signal(:term)
+    expect first.wait_for_exit(1s) == 130 and second.wait_for_exit(1s) == 143
+  })
+}
+
+test "it says so if there's no terminal" with scenarios {
+  scenarios.run(main, autostart: false, () => {
+    result = run_command("")
+    expect result.exit_code == 1 and result.stderr.contains("can't use the terminal")
+  })
+}

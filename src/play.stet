@@ -1,0 +1,88 @@
+// The loop that runs the game on a terminal.
+//
+// Each round paints a frame, handles the keys that are pressed while it shows, and only then turns
+// the flaps. So a key acts on the letters that were on the screen. That's why this doesn't use
+// extra/term_ui, which fires a timer that's due before it handles the keys that are waiting.
+import screen_io { ScreenIo }
+import tasks
+import extra/tui { Display, InputParser }
+import ./app { App }
+import ./view
+
+const read_size = 4096
+
+// Keys get this long even when a tick is overdue, so that a slow terminal can't shut them out.
+const min_wait = 5ms
+
+pub type Ending = quit | interrupted
+
+type Keyboard { parser: InputParser = InputParser(read_size), last_input: MonotonicTime }
+
+// Waits until something is typed or the wait is interrupted. Returns none if no more can come.
+fn Keyboard.events(edit self) -> List<tui.Event>? {
+  match ScreenIo.read(read_size) {
+    :bytes(bytes) => {
+      @parser.push(bytes)
+      @last_input = Clock.monotonic()
+    }
+    :timed_out | :canceled => {
+      waited = Clock.monotonic() - @last_input
+      if @parser.next_timeout() is some(limit) and waited >= limit { @parser.flush() }
+    }
+    :closed | :malformed => return none
+  }
+
+  var events = List<tui.Event>()
+  while @parser.next_without_alt() is some(event) { events.push(event) }
+  events
+}
+
+pub fn run(edit state: App, tick: Duration) -> Ending {
+  var display = Display(tui.Modes { palette: ScreenIo.palette() })
+  ending = run_rounds(edit state, edit display, tick)
+  ScreenIo.write(display.restore())
+  ending
+}
+
+fn run_rounds(edit state: App, edit display: Display, tick: Duration) -> Ending {
+  var keyboard = Keyboard { last_input: Clock.monotonic() }, next_tick = Clock.monotonic() + tick
+  while not tasks.is_canceled() {
+    :done = ScreenIo.draw(display.draw(view.draw(state, ScreenIo.size()))) else return :interrupted
+    wait = max(next_tick - Clock.monotonic(), min_wait)
+    typed = tasks.limit_waits(wait, () => {
+      tasks.cancel_when_with(
+        edit display,
+        () => keyboard.events(),
+        lent => {
+          if ScreenIo.wait_for_resize() is :resized { lent.invalidate() }
+        },
+      )
+    })
+
+    events = typed else return :interrupted
+    for event in events {
+      match event {
+        :key(:char('c'), :ctrl) => return :interrupted
+        :key(:char('l'), :ctrl) => display.invalidate()
+        :key(:char('z'), :ctrl) => {
+          ScreenIo.write(display.restore())
+          _ = ScreenIo.suspend()
+        }
+        :key(key, :plain) => state.press(key)
+        else => {}
+      }
+
+      if state.has_quit { return :quit }
+    }
+
+    now = Clock.monotonic()
+    if now >= next_tick {
+      state.tick()
+
+      // After a stall the game carries on where it was, and doesn't rush to catch up.
+      next_tick = if next_tick + tick > now { next_tick + tick } else { now + tick }
+    }
+  }
+
+  :interrupted
+}

@@ -1,0 +1,93 @@
+// The row of flaps, and the single brake that stops them.
+import arrays
+
+pub const width = 8
+
+pub type Column = Int where 0 <= it < width
+pub type Letter = u8 where 'a' <= it <= 'z'
+
+// How many ticks a flap shows each letter for.
+pub type Period = Int where it >= 1
+
+// The letter that's stopped in each column, or none where the flap is spinning.
+pub type Stops = [Letter?; width]
+
+pub fn next_letter(letter: Letter) -> Letter {
+  claim result == 'a' + (letter - 'a' + 1) % 26
+
+  if letter == 'z' { 'a' } else { letter + 1 }
+}
+
+pub data Flap { letter: Letter, period: Period, ticks_shown: Size = 0, is_stopped: Bool = false }
+
+fn Flap.tick(edit self) {
+  if @is_stopped { return }
+  if @ticks_shown < @period - 1 {
+    @ticks_shown += 1
+  } else {
+    @letter = next_letter(@letter)
+    @ticks_shown = 0
+  }
+}
+
+pub type Row { pub readonly flaps: [Flap; width], pub readonly brake: Column = 0 }
+  // Whatever is done to the row, no flap skips a letter or goes back.
+  claim every method { moves_in_order(old self, self) }
+
+pub spec fn moves_in_order(before: Row, after: Row) -> Bool {
+  every column in 0..width {
+    after.flaps[column].letter == before.flaps[column].letter
+      or after.flaps[column].letter == next_letter(before.flaps[column].letter)
+  }
+}
+
+pub fn Row.new(letters: [Letter; width], periods: [Period; width]) -> Row {
+  Row {
+    flaps: arrays.filled_by(column => Flap { letter: letters[column], period: periods[column] }),
+  }
+}
+
+pub fn Row.stops(self) -> Stops {
+  claim every column in 0..width {
+    result[column] == if @flaps[column].is_stopped { some(@flaps[column].letter) } else { none }
+  }
+
+  arrays.map(@flaps, flap => if flap.is_stopped { some(flap.letter) } else { none })
+}
+
+pub fn Row.tick(edit self) {
+  // A stopped flap stays as it is. Any other turns once it has shown its letter for its period.
+  claim every column in 0..width {
+    was = old @flaps[column]
+    is_due = not was.is_stopped and was.ticks_shown + 1 >= was.period
+    @flaps[column].is_stopped == was.is_stopped
+      and @flaps[column].letter == if is_due { next_letter(was.letter) } else { was.letter }
+  }
+
+  for edit flap in @flaps { flap.tick() }
+}
+
+pub fn Row.move_left(edit self) {
+  claim @flaps == old @flaps
+
+  if @brake > 0 { @brake -= 1 }
+}
+
+pub fn Row.move_right(edit self) {
+  claim @flaps == old @flaps
+
+  if @brake < width - 1 { @brake += 1 }
+}
+
+// Stops the flap under the brake, or lets it go if it's already stopped.
+pub fn Row.pull_brake(edit self) {
+  // No letter changes, so the one that's caught is the one that was showing.
+  claim every column in 0..width {
+    was = old @flaps[column]
+    @flaps[column].letter == was.letter
+      and @flaps[column].is_stopped
+        == if column == old @brake { not was.is_stopped } else { was.is_stopped }
+  }
+
+  @flaps[@brake].is_stopped = not @flaps[@brake].is_stopped
+}
