@@ -1,0 +1,41 @@
+fn entries(source: Str) -> Text {
+  parse(source).words.map(word => "{word.text}/{word.sound}").join(" ")
+}
+
+test "a plain list is read in any case, without its repeats or comments" {
+  expect entries("\u{feff}Moon\r\nspoon  MOON\t# noon\n\ncat") == "moon/oon spoon/oon cat/at"
+}
+
+test "a line can name its words' sound, and a word keeps its first" {
+  expect entries("oon: june tune\nmoon\nune : tune\n: dune")
+    == "june/oon tune/oon moon/oon dune/une"
+}
+
+test "entries that the board can't show are counted" {
+  list = parse("platform platforms café don't 42 a")
+  expect list.words.map(word => word.text) == ["platform", "a"] and list.skipped == 4
+}
+
+test "spelling finds the usual rhymes" {
+  (first, second) = each(
+    ("train", "rain"),
+    ("quite", "bite"),
+    ("year", "near"),
+    ("sky", "fly"),
+    ("table", "cable"),
+    ("station", "nation"),
+    ("singing", "ringing"),
+    ("red", "shed"),
+  )
+  expect sound_from_spelling(first) == sound_from_spelling(second)
+}
+
+test "spelling isn't fooled by a weak ending" {
+  (first, second) = each(("rose", "time"), ("walked", "red"), ("morning", "sing"), ("hmm", "shh"))
+  expect sound_from_spelling(first) != sound_from_spelling(second)
+}
+
+test "any text can be read, and no word is listed twice" (source: Text) {
+  words = parse(source + " " + source).words
+  expect words.all(word => words.count(other => other.text == word.text) == 1)
+}
