@@ -12,6 +12,10 @@ pub data WordList {
   skipped: Size,
 }
 
+const built_in_source: Str = embed "words.txt"
+
+pub fn built_in() -> WordList { parse(built_in_source) }
+
 fn is_playable(text: Str) -> Bool {
   1 <= text.size <= row.width and text.bytes.all(byte => byte is 'a'..='z')
 }

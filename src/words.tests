@@ -39,3 +39,13 @@ test "any text can be read, and no word is listed twice" (source: Text) {
   words = parse(source + " " + source).words
   expect words.all(word => words.count(other => other.text == word.text) == 1)
 }
+
+test "every built-in word is playable" {
+  expect built_in().skipped == 0 and built_in().words.size > 2000
+}
+
+test "built-in words rhyme by sound, and not by spelling" {
+  sounds = Map.of(built_in().words, word => ("{word.text}", word.sound))
+  expect sounds["moon"] == sounds["june"] and sounds["night"] == sounds["white"]
+  expect sounds["love"] != sounds["move"] and sounds["snow"] != sounds["now"]
+}
