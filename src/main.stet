@@ -6,8 +6,9 @@ import io
 import screen_io { ScreenIo }
 import terminal
 import ./app { App }
+import ./evening { Evening }
 import ./play
-import ./row { Row }
+import ./words
 
 // Catch the flaps of a departure board on letters that make words.
 data Options is cli.Cli {}
@@ -27,7 +28,7 @@ fn play_on_screen(edit state: App, tick: Duration) -> play.Ending {
 
 fn main() -> u8 {
   _ = cli.read<Options>("departing") catch e { return cli.report(e) }
-  var state = App { row: Row(['a'; row.width], [9, 10, 11, 12, 13, 14, 15, 16]) }
+  var state = App { evening: Evening(words.built_in().words, Random.bytes(8).load_le64(0)) }
   ending = play_on_screen(edit state, 25ms) catch e {
     return io.report(1, "departing: can't use the terminal: {e}")
   }

@@ -1,4 +1,6 @@
 // These tests run the real main on a simulated machine, where waiting takes no time.
+import sim
+import tasks
 import extra/tui
 import server/scenarios { HostProcess, becomes_true, run_command, start_command, wait }
 
@@ -17,10 +19,15 @@ fn start_game(arguments: Str) -> HostProcess {
 fn first_letter(game: HostProcess) -> u8 { screen(game)[0] }
 
 test "the letter that's caught is the one on the screen, however close to a tick" with scenarios {
+  // Otherwise a frame takes 2 ms to reach the screen, and the player would be looking at the past.
+  sim.set_max_delay(0ms)
   scenarios.run(main, autostart: false, () => {
     game = start_game("")
     for delay in 200..250 {
       wait(Duration.from_ms(delay))
+
+      // If a tick falls on this very instant, it has to be painted before the player can look.
+      _ = tasks.sleep(1us)
       seen = first_letter(game)
       game.type_text(" ")
       wait(500ms)

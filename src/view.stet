@@ -4,10 +4,11 @@ import ./app { App }
 
 pub fn draw(state: App, size: (Int, Int)) -> Frame {
   var frame = Frame(size)
-  for column, flap in state.row.flaps {
-    frame.put(column * 2, 0, "{Char(flap.letter)}", Style { reverse: flap.is_stopped })
+  for column, flap in state.evening.row.flaps {
+    color: tui.Color = if state.evening.useful.has(column, flap.letter) { :green } else { :usual }
+    frame.put(column * 2, 0, "{Char(flap.letter)}", Style { color, reverse: flap.is_stopped })
   }
 
-  frame.put(state.row.brake * 2, 1, "▲", Style {})
+  frame.put(state.evening.row.brake * 2, 1, "▲", Style {})
   frame
 }

@@ -1,0 +1,32 @@
+import arrays
+
+// Reads a row such as "s.a", in which a dot is a flap that's spinning.
+pub fn stops_of(pattern: Str) -> Stops {
+  arrays.filled_by(column => Letter.of(try pattern.get(column)))
+}
+
+// Lists each column's lit letters.
+pub fn lit_letters(lights: Lights) -> Text {
+  alphabet = "abcdefghijklmnopqrstuvwxyz".bytes
+  columns = List.filled_by(width, column => {
+    alphabet.filter(letter => lights.has(column, letter)).utf8_lossy()
+  })
+
+  columns.join("|")
+}
+
+fn lit_after(pattern: Str) -> Text {
+  lit_letters(useful_letters(words.parse("sea star start moon").words, stops_of(pattern)))
+}
+
+test "each catch narrows the lit letters" {
+  expect lit_after("") == "ms|eot|ao|nr|t|||"
+  expect lit_after("s") == "s|et|a|r|t|||"
+  expect lit_after("se") == "s|e|a|||||"
+}
+
+test "a word that ends before a stopped flap doesn't fit" {
+  expect lit_after("....t") == "s|t|a|r|t|||"
+}
+
+test "nothing is lit once no word fits" { expect lit_after(each("mt", ".......z")) == "|||||||" }
