@@ -1,0 +1,77 @@
+// The evening's poem, and what its words score.
+import ./words { Word }
+
+pub const verse_size = 4
+
+// Each train's announcement opens a line, and its row ends it. A row that was wiped has no word.
+pub data Line { opening: Text, word: Word?, points: Size }
+
+pub type Poem { pub readonly lines: List<Line> = [] }
+  // A line that's been written is never changed or lost.
+  claim every method { (old @lines).is_prefix_of(@lines) }
+
+pub fn Poem.new() -> Poem { Poem {} }
+
+pub fn Poem.score(self) -> Int { @lines.sum(line => line.points) }
+
+// The lines so far of the verse that the next line belongs to.
+pub fn Poem.verse(self) -> [Line] { @lines[@lines.size - @lines.size % verse_size..] }
+
+pub spec fn rhymes_in(lines: [Line], word: Word) -> Bool {
+  is_new = every line in lines { line.word?.text != word.text }
+  is_new and any at in 0..lines.size {
+    at / 4 == lines.size / 4 and lines[at].word?.sound == word.sound
+  }
+}
+
+// A word rhymes if it's new to the poem, and ends on the same sound as a word of its verse.
+pub fn Poem.would_rhyme(self, word: Word) -> Bool {
+  claim result == rhymes_in(@lines, word)
+
+  @verse().any(line => line.word is some(other) and other.sound == word.sound)
+    and not @lines.any(line => line.word is some(other) and other.text == word.text)
+}
+
+pub fn Poem.points_for(self, word: Word) -> Size {
+  claim result == word.text.size * word.text.size * if rhymes_in(@lines, word) { 2 } else { 1 }
+
+  by_length = word.text.size * word.text.size
+  if @would_rhyme(word) { 2 * by_length } else { by_length }
+}
+
+pub fn Poem.add(edit self, opening: Str, word: Word?) {
+  claim @lines.size == old @lines.size + 1 and @lines[old @lines.size].word == word
+  claim @lines[old @lines.size].points
+    == if word is some(found) { (old self).points_for(found) } else { 0 }
+
+  points = if word is some(finished) { @points_for(finished) } else { 0 }
+  @lines.push(Line { opening, word, points })
+}
+
+// The station's clock as the train for this line departs.
+pub fn departure_time(line: Size) -> Text {
+  minutes = 18 * 60 + 5 + 31 * line
+  "{minutes / 60}:{(minutes % 60).zero_pad(2)}"
+}
+
+pub fn Line.text(self) -> Text {
+  if @word is some(word) { "{@opening} {word.text}" } else { "{@opening} ..." }
+}
+
+// A poem is named after its best word, so one with no words has no title.
+pub fn Poem.title(self) -> Text? {
+  best = try @lines.find_max_by(line => line.points)
+  word = try @lines[best].word
+  "The {departure_time(best)} to {word.text[..1].upper_ascii()}{word.text[1..]}"
+}
+
+// Returns the poem as it's saved, or none if it has no words.
+pub fn Poem.text(self) -> Text? {
+  var text = "{try @title()}\n"
+  for verse in @lines.chunks(verse_size) {
+    text.add("\n")
+    for line in verse { text.add("{line.text()}\n") }
+  }
+
+  text + "\n({@score().with_noun("point", "points")})\n"
+}

@@ -1,0 +1,46 @@
+// A dash stands for a row that was wiped.
+fn poem_of(rows: Str) -> Poem {
+  var poem = Poem()
+  for entry in rows.words() {
+    poem.add("Change here for", words.parse(entry).words.first())
+  }
+
+  poem
+}
+
+fn points(rows: Str) -> List<Size> { poem_of(rows).lines.map(line => line.points) }
+
+test "a word scores its length squared, and a wiped row nothing" {
+  expect points("a cat - platform") == [1, 9, 0, 64]
+}
+
+test "a rhyme with any earlier word of the verse scores double" {
+  expect points("moon rain spoon train") == [16, 16, 50, 50]
+  expect points("moon - - soon") == [16, 0, 0, 32]
+}
+
+test "a rhyme doesn't reach into the next verse" {
+  expect points("- - - moon soon noon") == [0, 0, 0, 16, 16, 32]
+}
+
+test "a word that's already in the poem is no rhyme" {
+  expect points("cat cat hat cat bat hat") == [9, 9, 18, 9, 9, 9]
+}
+
+test "the poem is set out in verses, and named after its best word" {
+  expect poem_of("moon - spoon sea rain").text() == """
+    The 19:07 to Spoon
+
+    Change here for moon
+    Change here for ...
+    Change here for spoon
+    Change here for sea
+
+    Change here for rain
+
+    (91 points)
+
+    """
+}
+
+test "there's no poem without a word" { expect poem_of(each("", "- -")).text() is none }
