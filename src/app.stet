@@ -9,6 +9,8 @@ pub fn App.press(edit self, key: Key) {
     :left | :char('a' | 'h') => @evening.move_left()
     :right | :char('d' | 'l') => @evening.move_right()
     :char(' ') => @evening.pull_brake()
+    :backspace | :char('x') => @evening.release_all()
+    :enter => @evening.send()
     :char('q') => @has_quit = true
     else => {}
   }

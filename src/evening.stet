@@ -1,29 +1,64 @@
-// One evening's game.
+// One evening's game: a row for each train, and the poem that they leave behind.
 import arrays
 import random
 import ./hints { Lights }
-import ./row { Letter, Period, Row, width }
+import ./poem { Poem }
+import ./row { Letter, Period, Row, Stops, width }
+import ./timetable { train_count }
 import ./words { Word }
 
-// No two columns spin at the same speed.
+// No two columns spin at the same speed. They're dealt out afresh for each train.
 const periods: [Period; width] = [9, 10, 11, 12, 13, 14, 15, 16]
 
 pub type Evening {
   pub readonly list: List<Word>,
   pub readonly row: Row,
-  // A list can be long, so this is only worked out when a flap is stopped or let go.
+  pub readonly poem: Poem,
+  // A list can be long, so these two are only worked out when a flap is stopped or let go.
   pub readonly useful: Lights,
+  pub readonly spelled: Word?,
+  pub readonly ticks_waited: Size,
+  announcements: List<Text>,
+  rng: random.Rng,
 }
-  // The lit letters are never out of date.
+  // What's worked out from the stopped letters is never out of date.
   claim @useful == hints.useful_letters(@list, @row.stops())
+  claim @spelled == hints.spelled_word(@list, @row.stops())
   claim every method { row.moves_in_order(old @row, @row) and @list == old @list }
+  claim every method { writes_fairly(@list, (old @row).stops(), old @poem, @poem) }
+
+// The poem gains at most one line. That has the listed word that the row spelled, if there was one.
+spec fn writes_fairly(list: [Word], stops: Stops, before: Poem, after: Poem) -> Bool {
+  if after.lines == before.lines { return true }
+  if after.lines.size != before.lines.size + 1 or not before.lines.is_prefix_of(after.lines) {
+    return false
+  }
+
+  line = after.lines[before.lines.size]
+  if line.word is some(word) {
+    list.has(word) and hints.spells(stops, word.text) and line.points == before.points_for(word)
+  } else {
+    line.points == 0 and every word in list { not hints.spells(stops, word.text) }
+  }
+}
 
 pub fn Evening.new(take list: List<Word>, seed: u64) -> Evening {
   var rng = random.new(seed)
   letters: [Letter; width] = arrays.filled_by(_ => Letter(rng.between('a', 'z')))
   first_row = Row(letters, shuffled_periods(edit rng))
+  announcements = timetable.announcements(edit rng)
   useful = hints.useful_letters(list, first_row.stops())
-  Evening { list, row: first_row, useful }
+  spelled = hints.spelled_word(list, first_row.stops())
+  Evening {
+    list,
+    row: first_row,
+    poem: Poem(),
+    useful,
+    spelled,
+    ticks_waited: 0,
+    announcements,
+    rng,
+  }
 }
 
 fn shuffled_periods(edit rng: random.Rng) -> [Period; width] {
@@ -32,12 +67,60 @@ fn shuffled_periods(edit rng: random.Rng) -> [Period; width] {
   shuffled
 }
 
+// Which train is coming, from 0.
+pub fn Evening.train(self) -> Size { @poem.lines.size }
+
+pub fn Evening.is_over(self) -> Bool { @train() >= train_count }
+
+pub fn Evening.announcement(self) -> Str {
+  require not @is_over()
+
+  @announcements[@train()]
+}
+
+pub fn Evening.ticks_left(self) -> Int { timetable.ticks_for(@train()) - @ticks_waited }
+
 pub fn Evening.move_left(edit self) { @row.move_left() }
 pub fn Evening.move_right(edit self) { @row.move_right() }
 
 pub fn Evening.pull_brake(edit self) {
+  claim row.is_brake_pulled(old @row, @row)
+
   @row.pull_brake()
   @useful = hints.useful_letters(@list, @row.stops())
+  @spelled = hints.spelled_word(@list, @row.stops())
 }
 
-pub fn Evening.tick(edit self) { @row.tick() }
+pub fn Evening.release_all(edit self) {
+  @row.release_all()
+  @useful = hints.useful_letters(@list, @row.stops())
+  @spelled = hints.spelled_word(@list, @row.stops())
+}
+
+// Sends the row off without waiting for its train, if it spells a word.
+pub fn Evening.send(edit self) {
+  claim (@train() > old @train()) == (old @spelled is not none and not (old self).is_over())
+
+  if @spelled is not none and not @is_over() { @depart() }
+}
+
+pub fn Evening.tick(edit self) {
+  // Time never takes a stopped letter, except with a train that writes the row into the poem.
+  claim @row.stops() == (old @row).stops() or @train() == old @train() + 1
+
+  if @is_over() { return }
+  if @ticks_left() <= 1 { return @depart() }
+  @ticks_waited += 1
+  @row.tick()
+}
+
+fn Evening.depart(edit self) {
+  require not @is_over()
+  claim @train() == old @train() + 1
+
+  @poem.add(@announcements[@train()], @spelled)
+  @row.wipe(shuffled_periods(edit @rng))
+  @ticks_waited = 0
+  @useful = hints.useful_letters(@list, @row.stops())
+  @spelled = hints.spelled_word(@list, @row.stops())
+}

@@ -54,3 +54,29 @@ pub fn useful_letters(list: [Word], stops: Stops) -> Lights {
 
   lights
 }
+
+// The stopped letters are all of this word's letters, and no others.
+pub spec fn spells(stops: Stops, text: Str) -> Bool {
+  text.size <= width and every column in 0..width {
+    if column < text.size {
+      stops[column] is some(letter) and letter == text[column]
+    } else {
+      stops[column] is none
+    }
+  }
+}
+
+pub fn spelled_word(list: [Word], stops: Stops) -> Word? {
+  claim if result is some(word) { list.has(word) and spells(stops, word.text) }
+  claim if result is none {
+    every word in list { not spells(stops, word.text) }
+  }
+
+  for word in list {
+    if fits(word.text, stops) and stops[..word.text.size].all(stop => stop is not none) {
+      return word
+    }
+  }
+
+  none
+}

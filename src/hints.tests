@@ -30,3 +30,10 @@ test "a word that ends before a stopped flap doesn't fit" {
 }
 
 test "nothing is lit once no word fits" { expect lit_after(each("mt", ".......z")) == "|||||||" }
+
+test "a row spells a word only when it has all of its letters and no others" {
+  list = words.parse("start star sea").words
+  expect spelled_word(list, stops_of("star"))?.text == "star"
+  expect spelled_word(list, stops_of("start"))?.text == "start"
+  expect spelled_word(list, stops_of(each("", "sta", "st.r", ".sea", "sea.t", "seat"))) is none
+}

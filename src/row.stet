@@ -79,15 +79,38 @@ pub fn Row.move_right(edit self) {
   if @brake < width - 1 { @brake += 1 }
 }
 
+// Only the flap under the brake is affected. No letter changes, so the one that's caught is the one
+// that was showing.
+pub spec fn is_brake_pulled(before: Row, after: Row) -> Bool {
+  every column in 0..width {
+    was = before.flaps[column]
+    now = after.flaps[column]
+    now.letter == was.letter and (now.is_stopped != was.is_stopped) == (column == before.brake)
+  }
+}
+
 // Stops the flap under the brake, or lets it go if it's already stopped.
 pub fn Row.pull_brake(edit self) {
-  // No letter changes, so the one that's caught is the one that was showing.
-  claim every column in 0..width {
-    was = old @flaps[column]
-    @flaps[column].letter == was.letter
-      and @flaps[column].is_stopped
-        == if column == old @brake { not was.is_stopped } else { was.is_stopped }
-  }
+  claim is_brake_pulled(old self, self)
 
   @flaps[@brake].is_stopped = not @flaps[@brake].is_stopped
+}
+
+pub fn Row.release_all(edit self) {
+  claim every column in 0..width {
+    @flaps[column].letter == old @flaps[column].letter and not @flaps[column].is_stopped
+  }
+
+  for edit flap in @flaps { flap.is_stopped = false }
+}
+
+// Readies the row for the next train. The flaps carry on from the letters that they're showing.
+pub fn Row.wipe(edit self, periods: [Period; width]) {
+  claim every column in 0..width {
+    @flaps[column].letter == old @flaps[column].letter and not @flaps[column].is_stopped
+  }
+
+  @release_all()
+  for column in 0..width { @flaps[column].period = periods[column] }
+  @brake = 0
 }

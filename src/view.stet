@@ -10,5 +10,6 @@ pub fn draw(state: App, size: (Int, Int)) -> Frame {
   }
 
   frame.put(state.evening.row.brake * 2, 1, "▲", Style {})
+  for at, line in state.evening.poem.lines { frame.put(0, 3 + at, line.text(), Style {}) }
   frame
 }

@@ -1,0 +1,75 @@
+pub fn evening_with(list: Str, seed: u64 = 1) -> Evening { Evening(words.parse(list).words, seed) }
+
+// Catches these letters, waiting for each to come round. A dot leaves its flap alone.
+pub fn catch_letters(edit game: Evening, pattern: Str) {
+  for _ in 0..width { game.move_left() }
+  for column, letter in pattern.bytes {
+    if letter != '.' {
+      while game.row.flaps[column].letter != letter { game.tick() }
+      game.pull_brake()
+    }
+
+    game.move_right()
+  }
+}
+
+fn wait_for_train(edit game: Evening) {
+  for _ in 0..game.ticks_left() { game.tick() }
+}
+
+fn Evening.written(self) -> Text {
+  @poem.lines.map(line => if line.word is some(word) { "{word.text}" } else { "-" }).join(" ")
+}
+
+test "a word can be sent early, and anything else can't" {
+  var game = evening_with("sea seat")
+  catch_letters(edit game, "se")
+  game.send()
+  expect game.written() == ""
+
+  catch_letters(edit game, "..a")
+  game.send()
+  expect game.written() == "sea" and game.poem.score() == 9
+  expect game.row.stops().all(stop => stop is none) and game.row.brake == 0
+}
+
+test "the train takes a finished word, and wipes anything else" {
+  var game = evening_with("sea seat")
+  catch_letters(edit game, "sea")
+  wait_for_train(edit game)
+  catch_letters(edit game, "se.t")
+  wait_for_train(edit game)
+  expect game.written() == "sea -"
+}
+
+test "a train isn't early" {
+  var game = evening_with("sea")
+  for _ in 0..1799 { game.tick() }
+  expect game.train() == 0
+  game.tick()
+  expect game.train() == 1
+}
+
+test "letting go of a bad catch lights the letters again" {
+  var game = evening_with("sea")
+  catch_letters(edit game, "x")
+  expect not game.useful.has(1, 'e')
+  game.release_all()
+  expect game.useful.has(1, 'e')
+}
+
+test "each of twelve trains has its own speeds and announcement" (seed: u16) {
+  var game = evening_with("sea", seed)
+  while not game.is_over() {
+    expect Set.of(game.row.flaps.map(flap => flap.period)).size == width
+    game.depart()
+  }
+
+  game.tick()
+  expect game.train() == 12 and Set.of(game.poem.lines.map(line => line.opening)).size == 12
+}
+
+test "every letter comes round twice, even for the last train" {
+  slowest_lap = 26 * (periods.max() else panic("there are periods"))
+  expect 2 * slowest_lap < timetable.ticks_for(train_count - 1)
+}

@@ -1,0 +1,40 @@
+// The evening's trains: how long each takes to come, and how it's announced.
+import random
+
+pub const train_count = 12
+
+// At the usual pace, the first train takes 45 seconds and the last about 28.
+pub fn ticks_for(train: Int) -> Int { 1800 - 60 * train }
+
+const openings: List<Text> = [
+  "The next train calls at",
+  "Change here for",
+  "All stations to",
+  "Delayed on account of",
+  "We apologize for the",
+  "Please mind the",
+  "Do not leave behind your",
+  "Lost property has one",
+  "Stand well back from the",
+  "This is the last call for",
+  "The waiting room dreams of",
+  "A ticket, one way, to",
+  "Someone is waving at the",
+  "The night mail carries",
+  "Beyond the signals,",
+  "The dining car is out of",
+  "Please have ready your",
+  "The rails are humming",
+  "No smoking, and no",
+  "Running late, by way of",
+  "In the quiet car, only",
+  "The guard is whistling",
+  "Through the window,",
+  "Under the clock I wait for",
+  "The tunnel swallows the",
+]
+
+// Returns an announcement for each train, with no two alike.
+pub fn announcements(edit rng: random.Rng) -> List<Text> {
+  rng.sample(openings, train_count - 1) + ["This service terminates at"]
+}
