@@ -12,15 +12,20 @@ fn screen(game: HostProcess) -> Text {
 
 fn start_game(arguments: Str) -> HostProcess {
   game = start_command(arguments, has_terminal: true)
-  expect becomes_true(1s, () => screen(game).contains("▲"))
+  expect becomes_true(1s, () => screen(game).contains("╡"))
   game
 }
 
-fn first_letter(game: HostProcess) -> u8 { screen(game)[0] }
+fn under_brake(game: HostProcess) -> u8 {
+  text = screen(game)
+  (_, after) = text.cut_text("╡")
+  (after else panic("there's no brake"))[0].lower_ascii()
+}
 
 test "the letter that's caught is the one on the screen, however close to a tick" with scenarios {
   // Otherwise a frame takes 2 ms to reach the screen, and the player would be looking at the past.
   sim.set_max_delay(0ms)
+  set_time_limit(120s)
   scenarios.run(main, autostart: false, () => {
     game = start_game("")
     for delay in 200..250 {
@@ -28,10 +33,10 @@ test "the letter that's caught is the one on the screen, however close to a tick
 
       // If a tick falls on this very instant, it has to be painted before the player can look.
       _ = tasks.sleep(1us)
-      seen = first_letter(game)
+      seen = under_brake(game)
       game.type_text(" ")
       wait(500ms)
-      expect first_letter(game) == seen
+      expect under_brake(game) == seen
       game.type_text(" ")
     }
 

@@ -6,6 +6,9 @@ pub const train_count = 12
 // At the usual pace, the first train takes 45 seconds and the last about 28.
 pub fn ticks_for(train: Int) -> Int { 1800 - 60 * train }
 
+// The signal turns red when a train is this close.
+pub const warning_ticks = 280
+
 const openings: List<Text> = [
   "The next train calls at",
   "Change here for",

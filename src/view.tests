@@ -1,0 +1,45 @@
+import ./evening { catch_letters, evening_with }
+import ./font
+import ./row { Letter }
+
+fn screen(state: App) -> Text { draw(state, (72, 24)).text() }
+
+// Reads the large letter on a flap, as a player would.
+fn letter_on_flap(text: Str, column: Int) -> Letter {
+  drawn = text.lines()[12..15].map(line => copy line.pad_end(72).char_list()[5 + 8 * column..][..5])
+  for letter in u8('a')..='z' {
+    if font.glyph(letter).map(line => line.char_list()) == drawn { return letter }
+  }
+
+  panic("flap {column} shows no letter")
+}
+
+test "each flap shows its letter, and no two letters look alike" {
+  var state = App { evening: evening_with("sea") }
+  for _ in 0..26 * 16 {
+    state.tick()
+    text = screen(state)
+    for column, flap in state.evening.row.flaps {
+      expect letter_on_flap(text, column) == flap.letter
+    }
+  }
+}
+
+test "of the letters that are coming, just the useful ones are capitals" {
+  var state = App { evening: evening_with("bat cat eat boy") }
+  catch_letters(edit state.evening, ".a")
+  while state.evening.row.flaps[0].letter != 'a' { state.tick() }
+  coming = screen(state).lines()[7..11].map(line => line[7..8])
+  expect coming == ["E", "d", "C", "B"]
+}
+
+test "the screen shows the verse, and what a finished word would score" {
+  var state = App { evening: evening_with("moon soon") }
+  catch_letters(edit state.evening, "moon")
+  state.press(:enter)
+  catch_letters(edit state.evening, "soon")
+  text = screen(state)
+  expect text.contains("Train 2 of 12   Score 16") and text.contains("SOON····")
+  expect text.contains("SOON, and it rhymes! Enter sends it for 32.")
+  expect text.lines()[2].contains(" moon ") and text.lines()[2].contains("+16")
+}
