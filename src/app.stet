@@ -1,19 +1,77 @@
 // What each key and each tick does. There are no ports here, so a test can play without a terminal.
 import extra/tui { Key }
 import ./evening { Evening }
+import ./row { Row }
 
-pub data App { evening: Evening, has_quit: Bool = false }
+// How many ticks a train takes to cross the board.
+pub const crossing_ticks = 64
+
+// A train that's crossing the board, and the row that it's taking away.
+pub data Crossing { row: Row, ticks: Size = 0 }
+
+pub type Scene = welcome | playing | paused | crossing(Crossing) | closing
+
+pub data App {
+  evening: Evening,
+  scene: Scene = :welcome,
+  // Whether the terminal is large enough to show the board.
+  has_room: Bool = true,
+  has_quit: Bool = false,
+}
 
 pub fn App.press(edit self, key: Key) {
+  claim row.moves_in_order(old @evening.row, @evening.row)
+
+  // Space stops the flap that's under the brake, on the letter that it's showing.
+  claim if old @scene is :playing and old @has_room and key == :char(' ') {
+    row.is_brake_pulled(old @evening.row, @evening.row)
+  }
+
+  if key is :char('q' | 'Q') { @has_quit = true }
+  if not @has_room { return }
+  match @scene {
+    :welcome | :paused => if key is :enter | :char(' ' | 'p' | 'P') { @scene = :playing }
+    :playing => @play(key)
+    :crossing(_) | :closing => {}
+  }
+}
+
+fn App.play(edit self, key: Key) {
   match key {
-    :left | :char('a' | 'h') => @evening.move_left()
-    :right | :char('d' | 'l') => @evening.move_right()
+    :left | :char('a' | 'A' | 'h' | 'H') => @evening.move_left()
+    :right | :char('d' | 'D' | 'l' | 'L') => @evening.move_right()
     :char(' ') => @evening.pull_brake()
-    :backspace | :char('x') => @evening.release_all()
-    :enter => @evening.send()
-    :char('q') => @has_quit = true
+    :backspace | :char('x' | 'X') => @evening.release_all()
+    :enter => @watch_for_train((edit game) => game.send())
+    :escape | :char('p' | 'P') => @pause()
     else => {}
   }
 }
 
-pub fn App.tick(edit self) { @evening.tick() }
+pub fn App.pause(edit self) {
+  if @scene is :playing { @scene = :paused }
+}
+
+pub fn App.set_room(edit self, has_room: Bool) {
+  @has_room = has_room
+  if not has_room { @pause() }
+}
+
+pub fn App.tick(edit self) {
+  claim row.moves_in_order(old @evening.row, @evening.row)
+
+  if @scene is :playing {
+    @watch_for_train((edit game) => game.tick())
+  } else if edit @scene is :crossing(train) and train.ticks < crossing_ticks {
+    train.ticks += 1
+  } else if @scene is :crossing(_) {
+    @scene = if @evening.is_over() { :closing } else { :playing }
+  }
+}
+
+// Makes a change, and shows the train if that made it depart.
+fn App.watch_for_train(edit self, change: fn(edit Evening)) {
+  (train, last_row) = (@evening.train(), @evening.row)
+  change(edit @evening)
+  if @evening.train() != train { @scene = :crossing(Crossing { row: last_row }) }
+}

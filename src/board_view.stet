@@ -1,19 +1,25 @@
 // Draws the flaps, the letters that are coming up on each, and the brake.
 import extra/tui { Frame, Style }
+import ./app { Crossing, crossing_ticks }
 import ./evening { Evening }
 import ./font
 import ./paint { amber, bold, cream, gray, green, ink, red, slate }
 import ./row { Column, Flap, Letter, next_letter }
+import ./words { Spelling }
 
 const letters_ahead = 4
 const flap_width = 7
 const flap_top = 11
 
+const unlit = Style { ..ink(gray), dim: true }
+const unlit_flap = Style { ..unlit, background: slate }
+const caught_flap = Style { ..ink(amber), reverse: true }
+
 fn left_edge(column: Column) -> Int { 4 + column * (flap_width + 1) }
 
 pub fn draw(edit frame: Frame, game: Evening) {
   for column, flap in game.row.flaps {
-    draw_flap(edit frame, column, flap.letter, flap_style(game, column, flap))
+    draw_flap(edit frame, left_edge(column), flap_top, flap.letter, flap_style(game, column, flap))
     if not flap.is_stopped { draw_coming(edit frame, game, column, flap.letter) }
   }
 
@@ -27,7 +33,7 @@ pub fn draw(edit frame: Frame, game: Evening) {
 }
 
 fn letter_style(game: Evening, column: Column, letter: Letter) -> Style {
-  if game.useful.has(column, letter) { bold(green) } else { Style { ..ink(gray), dim: true } }
+  if game.useful.has(column, letter) { bold(green) } else { unlit }
 }
 
 fn flap_style(game: Evening, column: Column, flap: Flap) -> Style {
@@ -35,7 +41,11 @@ fn flap_style(game: Evening, column: Column, flap: Flap) -> Style {
     return Style { ..letter_style(game, column, flap.letter), background: slate }
   }
 
-  Style { ..ink(if game.useful.has(column, flap.letter) { amber } else { red }), reverse: true }
+  if game.useful.has(column, flap.letter) {
+    caught_flap
+  } else {
+    Style { ..caught_flap, color: red }
+  }
 }
 
 // A lit letter is also a capital, so that the game can be played without colors.
@@ -43,12 +53,10 @@ fn small_letter(game: Evening, column: Column, letter: Letter) -> Char {
   Char(if game.useful.has(column, letter) { letter.upper_ascii() } else { letter })
 }
 
-fn draw_flap(edit frame: Frame, column: Column, letter: Letter, style: Style) {
+fn draw_flap(edit frame: Frame, left: Int, top: Int, letter: Letter, style: Style) {
   face = if style.reverse { style.color } else { style.background }
-  frame.put(left_edge(column), flap_top, "▄".repeat(flap_width), ink(face))
-  for y, line in font.glyph(letter) {
-    frame.put(left_edge(column), flap_top + 1 + y, " {line} ", style)
-  }
+  frame.put(left, top, "▄".repeat(flap_width), ink(face))
+  for y, line in font.glyph(letter) { frame.put(left, top + 1 + y, " {line} ", style) }
 }
 
 // The letters fall toward the flap, so the next one is the lowest.
@@ -59,4 +67,38 @@ fn draw_coming(edit frame: Frame, game: Evening, column: Column, shown: Letter) 
     text = "{small_letter(game, column, letter)}"
     frame.put(left_edge(column) + 3, flap_top - distance, text, letter_style(game, column, letter))
   }
+}
+
+// Shows a word on flaps, in the middle of the frame.
+pub fn draw_sign(edit frame: Frame, top: Int, text: Spelling) {
+  left = (frame.columns - text.size * (flap_width + 1)) / 2
+  for at, letter in text.bytes {
+    draw_flap(edit frame, left + at * (flap_width + 1), top, letter, caught_flap)
+  }
+}
+
+const engine: List<Text> = [
+  " ▄▄▄▄▄    ▄▄ ",
+  " █▀▀██▄▄▄▄██▄",
+  "▄████████████",
+  " (O)(O) o o ◣",
+]
+
+// The train runs over the flaps with `cargo` in its carriage, and lets go of those that it passes.
+pub fn draw_crossing(edit frame: Frame, train: Crossing, cargo: Str) {
+  window = cargo.chars.map(letter => "{letter} ").join("").pad_end(2 * row.width)
+  length = window.size + 3 + engine[0].char_count()
+  tail = (frame.columns + length) * train.ticks / crossing_ticks - length
+  for column, flap in train.row.flaps {
+    style = if flap.is_stopped and left_edge(column) > tail { caught_flap } else { unlit_flap }
+    draw_flap(edit frame, left_edge(column), flap_top, flap.letter, style)
+  }
+
+  edge = "▄".repeat(window.size + 1)
+  carriage = ["▄{edge}▄", "█ {window}█", "█{edge}█", " o o{" ".repeat(window.size - 5)}o o "]
+  for y, part in engine {
+    frame.put(tail, flap_top + y, carriage[y] + part, ink(cream))
+  }
+
+  frame.put(tail + 2, flap_top + 1, window, bold(amber))
 }

@@ -12,6 +12,7 @@ fn screen(game: HostProcess) -> Text {
 
 fn start_game(arguments: Str) -> HostProcess {
   game = start_command(arguments, has_terminal: true)
+  game.type_text("\r")
   expect becomes_true(1s, () => screen(game).contains("╡"))
   game
 }

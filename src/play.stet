@@ -1,6 +1,6 @@
 // The loop that runs the game on a terminal.
 //
-// Each round paints a frame, handles the keys that are pressed while it shows, and only then turns
+// Each round paints a frame, handles a key that's pressed while it shows, and only then turns
 // the flaps. So a key acts on the letters that were on the screen. That's why this doesn't use
 // extra/term_ui, which fires a timer that's due before it handles the keys that are waiting.
 import screen_io { ScreenIo }
@@ -18,8 +18,11 @@ pub type Ending = quit | interrupted
 
 type Keyboard { parser: InputParser = InputParser(read_size), last_input: MonotonicTime }
 
-// Waits until something is typed or the wait is interrupted. Returns none if no more can come.
-fn Keyboard.events(edit self) -> List<tui.Event>? {
+type Input = event(tui.Event) | nothing | closed
+
+// Returns one event, waiting until something is typed or the wait is interrupted.
+fn Keyboard.next(edit self) -> Input {
+  if @parser.next_without_alt() is some(event) { return :event(event) }
   match ScreenIo.read(read_size) {
     :bytes(bytes) => {
       @parser.push(bytes)
@@ -29,12 +32,10 @@ fn Keyboard.events(edit self) -> List<tui.Event>? {
       waited = Clock.monotonic() - @last_input
       if @parser.next_timeout() is some(limit) and waited >= limit { @parser.flush() }
     }
-    :closed | :malformed => return none
+    :closed | :malformed => return :closed
   }
 
-  var events = List<tui.Event>()
-  while @parser.next_without_alt() is some(event) { events.push(event) }
-  events
+  if @parser.next_without_alt() is some(event) { :event(event) } else { :nothing }
 }
 
 pub fn run(edit state: App, tick: Duration) -> Ending {
@@ -47,34 +48,33 @@ pub fn run(edit state: App, tick: Duration) -> Ending {
 fn run_rounds(edit state: App, edit display: Display, tick: Duration) -> Ending {
   var keyboard = Keyboard { last_input: Clock.monotonic() }, next_tick = Clock.monotonic() + tick
   while not tasks.is_canceled() {
-    :done = ScreenIo.draw(display.draw(view.draw(state, ScreenIo.size()))) else return :interrupted
+    size = ScreenIo.size()
+    state.set_room(view.has_room(size))
+    :done = ScreenIo.draw(display.draw(view.draw(state, size))) else return :interrupted
     wait = max(next_tick - Clock.monotonic(), min_wait)
-    typed = tasks.limit_waits(wait, () => {
+    input = tasks.limit_waits(wait, () => {
       tasks.cancel_when_with(
         edit display,
-        () => keyboard.events(),
+        () => keyboard.next(),
         lent => {
           if ScreenIo.wait_for_resize() is :resized { lent.invalidate() }
         },
       )
     })
 
-    events = typed else return :interrupted
-    for event in events {
-      match event {
-        :key(:char('c'), :ctrl) => return :interrupted
-        :key(:char('l'), :ctrl) => display.invalidate()
-        :key(:char('z'), :ctrl) => {
-          ScreenIo.write(display.restore())
-          _ = ScreenIo.suspend()
-        }
-        :key(key, :plain) => state.press(key)
-        else => {}
+    match input {
+      :closed | :event(:key(:char('c'), :ctrl)) => return :interrupted
+      :event(:key(:char('l'), :ctrl)) => display.invalidate()
+      :event(:key(:char('z'), :ctrl)) => {
+        state.pause()
+        ScreenIo.write(display.restore())
+        _ = ScreenIo.suspend()
       }
-
-      if state.has_quit { return :quit }
+      :event(:key(key, :plain)) => state.press(key)
+      :event(_) | :nothing => {}
     }
 
+    if state.has_quit { return :quit }
     now = Clock.monotonic()
     if now >= next_tick {
       state.tick()

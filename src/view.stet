@@ -1,10 +1,10 @@
 // What the screen shows.
 import extra/tui { Frame }
-import ./app { App }
+import ./app { App, Crossing }
 import ./board_view
 import ./evening { Evening }
 import ./paint { amber, bold, centered, cream, gray, green, ink, red, slate }
-import ./poem { Line }
+import ./poem { Line, Poem }
 import ./timetable { train_count }
 
 const margin = 4
@@ -12,28 +12,88 @@ const status_row = 17
 const track_row = 22
 const help_row = 23
 
-pub fn draw(state: App, size: (Int, Int)) -> Frame {
-  var stage = paint.blank((paint.columns, paint.rows))
-  if not state.evening.is_over() { draw_game(edit stage, state.evening) }
+pub fn has_room(size: (Int, Int)) -> Bool { size.0 >= paint.columns and size.1 >= paint.rows }
 
+pub fn draw(state: App, size: (Int, Int)) -> Frame {
   var frame = paint.blank(size)
-  left = max(frame.columns - paint.columns, 0) / 2
-  frame.put_frame(left, max(frame.rows - paint.rows, 0) / 2, stage)
+  if not has_room(size) {
+    frame.put(0, 0, "The board needs {paint.columns} by {paint.rows}.", ink(cream))
+    frame.put(0, 1, "Make room, or press q to quit.", ink(gray))
+    return frame
+  }
+
+  var stage = paint.blank((paint.columns, paint.rows))
+  match state.scene {
+    :welcome => draw_welcome(edit stage, state.evening)
+    :playing => draw_game(edit stage, state.evening, is_paused: false)
+    :paused => draw_game(edit stage, state.evening, is_paused: true)
+    :crossing(train) => draw_crossing(edit stage, state.evening, train)
+    :closing => draw_closing(edit stage, state.evening.poem)
+  }
+
+  frame.put_frame((frame.columns - paint.columns) / 2, (frame.rows - paint.rows) / 2, stage)
   frame
 }
 
-fn draw_game(edit frame: Frame, game: Evening) {
+const instructions = """
+  The board has come loose. Run the brake along it with ← and →,
+  and press Space to catch a flap, or to let it go again.
+
+  Spell a word from the left, in any order, before the train wipes
+  the row. Green capitals can still make a word. Enter sends one.
+
+  Long words score most, and a rhyme within a verse scores double.
+  """
+
+fn draw_welcome(edit frame: Frame, game: Evening) {
+  board_view.draw_sign(edit frame, 2, "poems")
+  centered(edit frame, 7, "N O W   D E P A R T I N G", bold(amber))
+  for y, line in instructions.lines() { frame.put(margin, 10 + y, line, ink(cream)) }
+  tonight = "Tonight: {train_count} trains and {game.list.size.with_noun("word", "words")}"
+  centered(edit frame, 19, tonight, ink(gray))
+  centered(edit frame, 21, "Press Enter to begin, or q to quit", bold(green))
+}
+
+fn draw_game(edit frame: Frame, game: Evening, is_paused: Bool) {
   draw_header(edit frame, game.train(), game.poem.score())
   draw_verse(edit frame, game)
   board_view.draw(edit frame, game)
-  draw_status(edit frame, game)
+  if is_paused {
+    centered(edit frame, status_row, "Held at a signal. Press p to go on.", bold(amber))
+  } else {
+    draw_status(edit frame, game)
+  }
+
   draw_track(edit frame, game)
-  centered(
-    edit frame,
-    help_row,
-    "←→ move  Space catch/let go  Enter send  x clear  q quit",
-    ink(gray),
-  )
+  help = "←→ move  Space catch/let go  Enter send  x clear  p pause  q quit"
+  centered(edit frame, help_row, help, ink(gray))
+}
+
+fn draw_crossing(edit frame: Frame, game: Evening, train: Crossing) {
+  lines = game.poem.lines
+  last = lines.size - 1
+  draw_header(edit frame, last, game.poem.score())
+  for index in last - last % poem.verse_size..=last { draw_line(edit frame, index, lines[index]) }
+
+  cargo = if lines[last].word is some(word) { word.text.upper_ascii() } else { "" }
+  board_view.draw_crossing(edit frame, train, cargo)
+  if cargo.is_empty() {
+    centered(edit frame, status_row, "The {poem.departure_time(last)} leaves empty.", bold(red))
+  } else {
+    news = "{cargo} is now departing. +{lines[last].points}"
+    centered(edit frame, status_row, news, bold(green))
+  }
+}
+
+fn draw_closing(edit frame: Frame, finished: Poem) {
+  text = finished.text() else "The last train has gone, and not a word was caught."
+  lines = text.lines()
+  top = (help_row - lines.size) / 2
+  for y, line in lines {
+    centered(edit frame, top + y, line, if y == 0 { bold(amber) } else { ink(cream) })
+  }
+
+  centered(edit frame, help_row, "All change, please. Press q to leave.", ink(gray))
 }
 
 fn draw_header(edit frame: Frame, train: Size, score: Int) {

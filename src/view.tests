@@ -1,4 +1,5 @@
-import ./evening { catch_letters, evening_with }
+import ./app { playing, run_for }
+import ./evening { catch_letters }
 import ./font
 import ./row { Letter }
 
@@ -15,7 +16,7 @@ fn letter_on_flap(text: Str, column: Int) -> Letter {
 }
 
 test "each flap shows its letter, and no two letters look alike" {
-  var state = App { evening: evening_with("sea") }
+  var state = playing("sea")
   for _ in 0..26 * 16 {
     state.tick()
     text = screen(state)
@@ -26,7 +27,7 @@ test "each flap shows its letter, and no two letters look alike" {
 }
 
 test "of the letters that are coming, just the useful ones are capitals" {
-  var state = App { evening: evening_with("bat cat eat boy") }
+  var state = playing("bat cat eat boy")
   catch_letters(edit state.evening, ".a")
   while state.evening.row.flaps[0].letter != 'a' { state.tick() }
   coming = screen(state).lines()[7..11].map(line => line[7..8])
@@ -34,12 +35,29 @@ test "of the letters that are coming, just the useful ones are capitals" {
 }
 
 test "the screen shows the verse, and what a finished word would score" {
-  var state = App { evening: evening_with("moon soon") }
+  var state = playing("moon soon")
   catch_letters(edit state.evening, "moon")
   state.press(:enter)
+  run_for(edit state, app.crossing_ticks + 1)
   catch_letters(edit state.evening, "soon")
   text = screen(state)
   expect text.contains("Train 2 of 12   Score 16") and text.contains("SOON····")
   expect text.contains("SOON, and it rhymes! Enter sends it for 32.")
   expect text.lines()[2].contains(" moon ") and text.lines()[2].contains("+16")
+}
+
+test "a train carries the word away, and the evening ends with the poem" {
+  var state = playing("moon")
+  catch_letters(edit state.evening, "moon")
+  state.press(:enter)
+  run_for(edit state, 32)
+  expect screen(state).contains("█ M O O N ")
+    and screen(state).contains("MOON is now departing. +16")
+  run_for(edit state, 20_000)
+  expect screen(state).contains("The 18:05 to Moon") and screen(state).contains("(16 points)")
+}
+
+test "a terminal of any size can be drawn on" {
+  size = (each(0, 1, 71, 72, 300), each(0, 23, 24, 100))
+  expect draw(playing("sea"), size).text().contains("Train 1") == (size.0 >= 72 and size.1 >= 24)
 }

@@ -1,0 +1,44 @@
+import ./evening { catch_letters, evening_with }
+
+pub fn playing(list: Str) -> App { App { evening: evening_with(list), scene: :playing } }
+
+pub fn run_for(edit state: App, ticks: Int) {
+  for _ in 0..ticks { state.tick() }
+}
+
+test "nothing moves before the game starts, or while it's paused" {
+  var state = App { evening: evening_with("sea") }
+  run_for(edit state, 100)
+  state.press(:char(' '))
+  run_for(edit state, 3)
+  state.press(:char('p'))
+  run_for(edit state, 100)
+  state.press(:char(' '))
+  expect state.scene is :playing and state.evening.ticks_waited == 3
+  expect state.evening.row.stops().all(stop => stop is none)
+}
+
+test "the game waits while the terminal is too small, and until the player is ready" {
+  var state = playing("sea")
+  state.set_room(false)
+  state.press(:enter)
+  state.set_room(true)
+  run_for(edit state, 100)
+  expect state.scene is :paused and state.evening.ticks_waited == 0
+}
+
+test "a crossing train takes no keys, and no time from the next" {
+  var state = playing("sea")
+  catch_letters(edit state.evening, "sea")
+  state.press(:enter)
+  state.press(:char(' '))
+  run_for(edit state, crossing_ticks + 1)
+  expect state.scene is :playing and state.evening.ticks_waited == 0
+  expect state.evening.train() == 1 and state.evening.row.stops()[0] is none
+}
+
+test "an evening that's left alone comes to an end" {
+  var state = playing("sea")
+  run_for(edit state, 20_000)
+  expect state.scene is :closing and state.evening.train() == 12
+}
