@@ -3,13 +3,15 @@ import extra/tui { Frame, Style }
 import ./app { Crossing, crossing_ticks }
 import ./evening { Evening }
 import ./font
-import ./paint { amber, bold, cream, gray, green, ink, red, slate }
+import ./paint { amber, bold, cream, gray, green, ink, pink, red, slate }
 import ./row { Column, Flap, Letter, next_letter }
 import ./words { Spelling }
 
 const letters_ahead = 4
 const flap_width = 7
 const flap_top = 11
+
+const alphabet: List<Letter> = List.filled_by(26, at => Letter('a' + at))
 
 const unlit = Style { ..ink(gray), dim: true }
 const unlit_flap = Style { ..unlit, background: slate }
@@ -20,7 +22,10 @@ fn left_edge(column: Column) -> Int { 4 + column * (flap_width + 1) }
 pub fn draw(edit frame: Frame, game: Evening) {
   for column, flap in game.row.flaps {
     draw_flap(edit frame, left_edge(column), flap_top, flap.letter, flap_style(game, column, flap))
-    if not flap.is_stopped { draw_coming(edit frame, game, column, flap.letter) }
+    if not flap.is_stopped {
+      draw_coming(edit frame, game, column, flap.letter)
+      draw_choices(edit frame, game, column)
+    }
   }
 
   brake = game.row.brake
@@ -33,7 +38,8 @@ pub fn draw(edit frame: Frame, game: Evening) {
 }
 
 fn letter_style(game: Evening, column: Column, letter: Letter) -> Style {
-  if game.useful.has(column, letter) { bold(green) } else { unlit }
+  if not game.outlook.useful.has(column, letter) { return unlit }
+  bold(if game.outlook.rhyming.has(column, letter) { pink } else { green })
 }
 
 fn flap_style(game: Evening, column: Column, flap: Flap) -> Style {
@@ -41,7 +47,7 @@ fn flap_style(game: Evening, column: Column, flap: Flap) -> Style {
     return Style { ..letter_style(game, column, flap.letter), background: slate }
   }
 
-  if game.useful.has(column, flap.letter) {
+  if game.outlook.useful.has(column, flap.letter) {
     caught_flap
   } else {
     Style { ..caught_flap, color: red }
@@ -50,7 +56,7 @@ fn flap_style(game: Evening, column: Column, flap: Flap) -> Style {
 
 // A lit letter is also a capital, so that the game can be played without colors.
 fn small_letter(game: Evening, column: Column, letter: Letter) -> Char {
-  Char(if game.useful.has(column, letter) { letter.upper_ascii() } else { letter })
+  Char(if game.outlook.useful.has(column, letter) { letter.upper_ascii() } else { letter })
 }
 
 fn draw_flap(edit frame: Frame, left: Int, top: Int, letter: Letter, style: Style) {
@@ -66,6 +72,17 @@ fn draw_coming(edit frame: Frame, game: Evening, column: Column, shown: Letter) 
     letter = next_letter(letter)
     text = "{small_letter(game, column, letter)}"
     frame.put(left_edge(column) + 3, flap_top - distance, text, letter_style(game, column, letter))
+  }
+}
+
+// Lists a column's useful letters below it, once there are few enough.
+fn draw_choices(edit frame: Frame, game: Evening, column: Column) {
+  choices = alphabet.filter(letter => game.outlook.useful.has(column, letter))
+  if choices.size > flap_width { return }
+  left = left_edge(column) + (flap_width - choices.size) / 2
+  for at, letter in choices {
+    text = "{small_letter(game, column, letter)}"
+    frame.put(left + at, flap_top + 5, text, letter_style(game, column, letter))
   }
 }
 

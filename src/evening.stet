@@ -1,7 +1,7 @@
 // One evening's game: a row for each train, and the poem that they leave behind.
 import arrays
 import random
-import ./hints { Lights }
+import ./hints { Outlook }
 import ./poem { Poem }
 import ./row { Letter, Period, Row, Stops, width }
 import ./timetable { train_count }
@@ -14,16 +14,16 @@ pub type Evening {
   pub readonly list: List<Word>,
   pub readonly row: Row,
   pub readonly poem: Poem,
-  // A list can be long, so these two are only worked out when a flap is stopped or let go.
-  pub readonly useful: Lights,
-  pub readonly spelled: Word?,
+  // A list can be long, so this is only worked out when a flap is stopped or let go.
+  pub readonly outlook: Outlook,
   pub readonly ticks_waited: Size,
   announcements: List<Text>,
   rng: random.Rng,
 }
   // What's worked out from the stopped letters is never out of date.
-  claim @useful == hints.useful_letters(@list, @row.stops())
-  claim @spelled == hints.spelled_word(@list, @row.stops())
+  claim @outlook == hints.outlook(@list, @row.stops(), @poem)
+  claim @outlook.useful == hints.useful_letters(@list, @row.stops())
+  claim @outlook.spelled == hints.spelled_word(@list, @row.stops())
   claim every method { row.moves_in_order(old @row, @row) and @list == old @list }
   claim every method { writes_fairly(@list, (old @row).stops(), old @poem, @poem) }
 
@@ -43,22 +43,17 @@ spec fn writes_fairly(list: [Word], stops: Stops, before: Poem, after: Poem) -> 
 }
 
 pub fn Evening.new(take list: List<Word>, seed: u64) -> Evening {
+  claim is_permutation(result.list, old list)
+
   var rng = random.new(seed)
   letters: [Letter; width] = arrays.filled_by(_ => Letter(rng.between('a', 'z')))
   first_row = Row(letters, shuffled_periods(edit rng))
   announcements = timetable.announcements(edit rng)
-  useful = hints.useful_letters(list, first_row.stops())
-  spelled = hints.spelled_word(list, first_row.stops())
-  Evening {
-    list,
-    row: first_row,
-    poem: Poem(),
-    useful,
-    spelled,
-    ticks_waited: 0,
-    announcements,
-    rng,
-  }
+
+  // Suggestions are taken in the list's order.
+  rng.shuffle(edit list)
+  outlook = hints.outlook(list, first_row.stops(), Poem())
+  Evening { list, row: first_row, poem: Poem(), outlook, ticks_waited: 0, announcements, rng }
 }
 
 fn shuffled_periods(edit rng: random.Rng) -> [Period; width] {
@@ -87,21 +82,19 @@ pub fn Evening.pull_brake(edit self) {
   claim row.is_brake_pulled(old @row, @row)
 
   @row.pull_brake()
-  @useful = hints.useful_letters(@list, @row.stops())
-  @spelled = hints.spelled_word(@list, @row.stops())
+  @outlook = hints.outlook(@list, @row.stops(), @poem)
 }
 
 pub fn Evening.release_all(edit self) {
   @row.release_all()
-  @useful = hints.useful_letters(@list, @row.stops())
-  @spelled = hints.spelled_word(@list, @row.stops())
+  @outlook = hints.outlook(@list, @row.stops(), @poem)
 }
 
 // Sends the row off without waiting for its train, if it spells a word.
 pub fn Evening.send(edit self) {
-  claim (@train() > old @train()) == (old @spelled is not none and not (old self).is_over())
+  claim (@train() > old @train()) == (old @outlook.spelled is not none and not (old self).is_over())
 
-  if @spelled is not none and not @is_over() { @depart() }
+  if @outlook.spelled is not none and not @is_over() { @depart() }
 }
 
 pub fn Evening.tick(edit self) {
@@ -118,9 +111,8 @@ fn Evening.depart(edit self) {
   require not @is_over()
   claim @train() == old @train() + 1
 
-  @poem.add(@announcements[@train()], @spelled)
+  @poem.add(@announcements[@train()], @outlook.spelled)
   @row.wipe(shuffled_periods(edit @rng))
   @ticks_waited = 0
-  @useful = hints.useful_letters(@list, @row.stops())
-  @spelled = hints.spelled_word(@list, @row.stops())
+  @outlook = hints.outlook(@list, @row.stops(), @poem)
 }

@@ -53,9 +53,9 @@ test "a train isn't early" {
 test "letting go of a bad catch lights the letters again" {
   var game = evening_with("sea")
   catch_letters(edit game, "x")
-  expect not game.useful.has(1, 'e')
+  expect not game.outlook.useful.has(1, 'e')
   game.release_all()
-  expect game.useful.has(1, 'e')
+  expect game.outlook.useful.has(1, 'e')
 }
 
 test "each of twelve trains has its own speeds and announcement" (seed: u16) {

@@ -1,5 +1,7 @@
 // Which words a row can still become, and which letters lead to them.
+import ./poem { Poem }
 import ./row { Column, Letter, Stops, width }
+import ./timetable { train_count }
 import ./words { Word }
 
 // A set of letters for each column.
@@ -79,4 +81,47 @@ pub fn spelled_word(list: [Word], stops: Stops) -> Word? {
   }
 
   none
+}
+
+// More than enough to fill a line of the screen.
+const max_ideas = 24
+
+// All that follows from the letters that are stopped.
+pub data Outlook {
+  useful: Lights,
+  spelled: Word?,
+  // The useful letters that lead to a rhyme.
+  rhyming: Lights,
+  // How many words still fit, and a few of those that would and wouldn't rhyme.
+  fit_count: Size,
+  rhymes: List<Text>,
+  others: List<Text>,
+}
+
+pub fn outlook(list: [Word], stops: Stops, so_far: Poem) -> Outlook {
+  claim result.useful == useful_letters(list, stops)
+  claim result.spelled == spelled_word(list, stops)
+
+  rhymes = list.filter(word => so_far.would_rhyme(word) and fits(word.text, stops))
+  Outlook {
+    useful: useful_letters(list, stops),
+    spelled: spelled_word(list, stops),
+    rhyming: useful_letters(rhymes, stops),
+    fit_count: list.count(word => fits(word.text, stops)),
+    rhymes: rhymes.first_items(max_ideas).map(word => "{word.text}"),
+    others: other_ideas(list, stops, so_far),
+  }
+}
+
+// Each train's search starts at another part of the list, so that it suggests other words.
+fn other_ideas(list: [Word], stops: Stops, so_far: Poem) -> List<Text> {
+  start = list.size / train_count * (so_far.lines.size % train_count)
+  var ideas = List<Text>()
+  for offset in 0..list.size {
+    word = list[(start + offset) % list.size]
+    if fits(word.text, stops) and not so_far.would_rhyme(word) { ideas.push(word.text) }
+    if ideas.size == max_ideas { break }
+  }
+
+  ideas
 }

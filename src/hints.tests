@@ -37,3 +37,13 @@ test "a row spells a word only when it has all of its letters and no others" {
   expect spelled_word(list, stops_of("start"))?.text == "start"
   expect spelled_word(list, stops_of(each("", "sta", "st.r", ".sea", "sea.t", "seat"))) is none
 }
+
+test "the words that still fit are counted, and the rhymes are set apart" {
+  list = words.parse("moon soon spoon noon sea tea").words
+  var so_far = Poem()
+  so_far.add("All stations to", list[0])
+  seen = outlook(list, stops_of("s"), so_far)
+  expect seen.fit_count == 3 and seen.rhymes == ["soon", "spoon"] and seen.others == ["sea"]
+  expect lit_letters(seen.useful) == "s|eop|ao|no|n|||"
+  expect lit_letters(seen.rhyming) == "s|op|o|no|n|||"
+}

@@ -11,6 +11,7 @@ pub const gray: Color = :rgb(128, 132, 146)
 pub const cream: Color = :rgb(236, 230, 214)
 pub const amber: Color = :rgb(255, 190, 60)
 pub const green: Color = :rgb(110, 230, 130)
+pub const pink: Color = :rgb(255, 130, 220)
 pub const red: Color = :rgb(240, 90, 80)
 
 pub fn ink(color: Color) -> Style { Style { color, background: night } }

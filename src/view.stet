@@ -3,7 +3,7 @@ import extra/tui { Frame }
 import ./app { App, Crossing }
 import ./board_view
 import ./evening { Evening }
-import ./paint { amber, bold, centered, cream, gray, green, ink, red, slate }
+import ./paint { amber, bold, centered, cream, gray, green, ink, pink, red, slate }
 import ./poem { Line, Poem }
 import ./timetable { train_count }
 
@@ -43,6 +43,7 @@ const instructions = """
   the row. Green capitals can still make a word. Enter sends one.
 
   Long words score most, and a rhyme within a verse scores double.
+  Pink capitals lead to a rhyme.
   """
 
 fn draw_welcome(edit frame: Frame, game: Evening) {
@@ -124,10 +125,39 @@ fn draw_verse(edit frame: Frame, game: Evening) {
 }
 
 fn draw_status(edit frame: Frame, game: Evening) {
-  if game.spelled is some(word) {
+  if game.outlook.spelled is some(word) {
     rhyme = if game.poem.would_rhyme(word) { ", and it rhymes" } else { "" }
     text = "{word.text.upper_ascii()}{rhyme}! Enter sends it for {game.poem.points_for(word)}."
     centered(edit frame, status_row, text, bold(green))
+  } else if game.outlook.fit_count == 0 {
+    centered(
+      edit frame,
+      status_row,
+      "No word fits. Space lets a flap go, and x lets them all go.",
+      bold(red),
+    )
+  } else {
+    centered(
+      edit frame,
+      status_row,
+      game.outlook.fit_count.with_noun("word fits", "words fit"),
+      ink(gray),
+    )
+  }
+
+  draw_ideas(edit frame, status_row + 1, "Rhymes:", game.outlook.rhymes, pink)
+  draw_ideas(edit frame, status_row + 2, " Ideas:", game.outlook.others, cream)
+}
+
+// Shows as many of the words as there's room for.
+fn draw_ideas(edit frame: Frame, y: Int, label: Str, ideas: [Text], color: tui.Color) {
+  if ideas.is_empty() { return }
+  frame.put(margin, y, label, ink(gray))
+  var left = margin + label.size + 1
+  for idea in ideas {
+    if left + idea.size >= paint.columns - margin { return }
+    frame.put(left, y, idea, ink(color))
+    left += idea.size + 2
   }
 }
 

@@ -61,3 +61,15 @@ test "a terminal of any size can be drawn on" {
   size = (each(0, 1, 71, 72, 300), each(0, 23, 24, 100))
   expect draw(playing("sea"), size).text().contains("Train 1") == (size.0 >= 72 and size.1 >= 24)
 }
+
+test "the screen suggests words, and lists a column's last few useful letters" {
+  var state = playing("moon soon sea tea")
+  catch_letters(edit state.evening, "moon")
+  state.evening.send()
+  catch_letters(edit state.evening, "s")
+  lines = screen(state).lines().map(line => line.words().list().join(" "))
+  expect lines[16..20] == ["EO AO N", "2 words fit", "Rhymes: soon", "Ideas: sea"]
+
+  catch_letters(edit state.evening, ".z")
+  expect screen(state).contains("No word fits")
+}
