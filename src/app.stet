@@ -13,6 +13,8 @@ pub type Scene = welcome | playing | paused | crossing(Crossing) | closing
 
 pub data App {
   evening: Evening,
+  // How many of the list's entries the board can't show.
+  skipped_words: Size = 0,
   scene: Scene = :welcome,
   // Whether the terminal is large enough to show the board.
   has_room: Bool = true,

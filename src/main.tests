@@ -2,7 +2,7 @@
 import sim
 import tasks
 import extra/tui
-import server/scenarios { HostProcess, becomes_true, run_command, start_command, wait }
+import server/scenarios { HostProcess, becomes_true, run_command, start_command, wait, write_file }
 
 fn screen(game: HostProcess) -> Text {
   var pane = tui.Pane.new(80, 24, 0)
@@ -60,5 +60,39 @@ test "it says so if there's no terminal" with scenarios {
   scenarios.run(main, autostart: false, () => {
     result = run_command("")
     expect result.exit_code == 1 and result.stderr.contains("can't use the terminal")
+  })
+}
+
+test "a supplied list replaces the built-in one" with scenarios {
+  scenarios.run(main, autostart: false, () => {
+    write_file("list", concat(["Owl\nhowl\nnightingale\ncaf", [u8(0xe9)]]))
+    game = start_command("--words list", has_terminal: true)
+    expect becomes_true(1s, () => screen(game).contains("and 2 words"))
+    expect screen(game).contains("(2 left out")
+    game.type_text("\r")
+    expect becomes_true(1s, () => screen(game).contains("howl"))
+  })
+}
+
+test "a list that can't be played is refused" with scenarios {
+  scenarios.run(main, autostart: false, () => {
+    write_file("long", "nightingale")
+    (name, reason) = each(("missing", "no such file"), ("long", "no word of 1 to 8 letters"))
+    result = run_command("--words {name}", has_terminal: true)
+    expect result.exit_code == 2 and result.stderr.contains(reason)
+  })
+}
+
+test "a seed repeats an evening, and the pace sets its speed" with scenarios {
+  sim.set_max_delay(0ms)
+  scenarios.run(main, autostart: false, () => {
+    screens = [("sleeper", 820ms), ("local", 512ms), ("express", 328ms)].map(((pace, time)) => {
+      game = start_command("--seed 7 --pace {pace}", has_terminal: true)
+      game.type_text("\r")
+      wait(time)  // This is twenty and a half ticks.
+      screen(game)
+    })
+
+    expect screens[0].contains("╡") and screens[0] == screens[1] and screens[1] == screens[2]
   })
 }

@@ -24,7 +24,7 @@ pub fn draw(state: App, size: (Int, Int)) -> Frame {
 
   var stage = paint.blank((paint.columns, paint.rows))
   match state.scene {
-    :welcome => draw_welcome(edit stage, state.evening)
+    :welcome => draw_welcome(edit stage, state.evening, state.skipped_words)
     :playing => draw_game(edit stage, state.evening, is_paused: false)
     :paused => draw_game(edit stage, state.evening, is_paused: true)
     :crossing(train) => draw_crossing(edit stage, state.evening, train)
@@ -46,13 +46,18 @@ const instructions = """
   Pink capitals lead to a rhyme.
   """
 
-fn draw_welcome(edit frame: Frame, game: Evening) {
+fn draw_welcome(edit frame: Frame, game: Evening, skipped_words: Size) {
   board_view.draw_sign(edit frame, 2, "poems")
   centered(edit frame, 7, "N O W   D E P A R T I N G", bold(amber))
   for y, line in instructions.lines() { frame.put(margin, 10 + y, line, ink(cream)) }
   tonight = "Tonight: {train_count} trains and {game.list.size.with_noun("word", "words")}"
   centered(edit frame, 19, tonight, ink(gray))
-  centered(edit frame, 21, "Press Enter to begin, or q to quit", bold(green))
+  if skipped_words > 0 {
+    left_out = "({skipped_words.with_commas()} left out, as too long or not A to Z)"
+    centered(edit frame, 20, left_out, ink(gray))
+  }
+
+  centered(edit frame, 22, "Press Enter to begin, or q to quit", bold(green))
 }
 
 fn draw_game(edit frame: Frame, game: Evening, is_paused: Bool) {
