@@ -14,12 +14,13 @@ import ./words { WordList }
 // Catch the flaps of a departure board on letters that make words.
 data Options {
   words: cli.File?,     // play with this list of words in place of the built-in one
+  poems: cli.File?,     // add the poem to this file in place of poems.txt
   pace: Pace = :local,  // how fast the flaps and the trains run
   seed: u64?,           // the same number gives the same evening
 }
 
 Options is cli.Cli {
-  words as "--words FILE", pace as "--pace", seed as "--seed N"
+  words as "--words FILE", poems as "--poems FILE", pace as "--pace", seed as "--seed N"
 }
 
 table Pace | tick: Duration {
@@ -33,8 +34,20 @@ type Failure { message: LogLine }
 // How long the program has to finish after a signal such as SIGTERM.
 const time_to_stop = 5s
 
-fn read_words(path: Path) -> WordList {
+// No file is ever changed except by adding to its end, so an earlier poem can't be overwritten.
+claim never uses files except [files.read, io.append_lines]
+
+fn read_words(path: Path, poems: Path) -> WordList {
   bytes = io.read(path) catch e { fail Failure { message: "can't read the word list: {e}" } }
+  is_poem_file = io.is_same_file(path, poems) catch e {
+    fail Failure { message: "can't check the file of poems: {e}" }
+  }
+
+  if is_poem_file {
+    fail Failure {
+      message: "the poem would be saved in the word list, so choose another file with --poems",
+    }
+  }
 
   // A word in another encoding is skipped like any other that isn't A to Z.
   list = words.parse(bytes.utf8_lossy())
@@ -45,20 +58,37 @@ fn read_words(path: Path) -> WordList {
   list
 }
 
-fn play_on_screen(edit state: App, tick: Duration) -> play.Ending {
+// Returns the exit code.
+fn play_on_screen(edit state: App, tick: Duration) -> u8 {
   (ending, received) = terminal.full_screen(time_to_stop, screen => with ScreenIo = screen.io() {
     play.run(edit state, tick)
-  })
+  }) catch e {
+    return io.report(1, "departing: can't use the terminal: {e}")
+  }
 
   // If a signal stopped the program, it exits by that signal once main has returned.
   if received is some(signal) { Signals.exit_with_signal(signal) }
-  ending
+  match ending {
+    :quit => 0
+    :interrupted => 130  // as a shell reports Ctrl-C
+  }
+}
+
+// Adds the poem to the file, and prints it even if that fails.
+fn keep_poem(path: Path, text: Str) {
+  io.append_lines(path, "{text}\n") catch e {
+    Console.print(text)
+    fail Failure { message: "can't save the poem, so it's only printed above: {e}" }
+  }
+
+  Console.print("{text}\nSaved in {path.display()}")
 }
 
 fn main() -> u8 {
   options = cli.read<Options>("departing") catch e { return cli.report(e) }
+  poems: Path = if options.poems is some(file) { file.path() } else { "poems.txt" }
   list = (if options.words is some(file) {
-    read_words(file.path())
+    read_words(file.path(), poems)
   } else {
     words.built_in()
   }) catch e {
@@ -67,12 +97,13 @@ fn main() -> u8 {
 
   seed = options.seed else Random.bytes(8).load_le64(0)
   var state = App { evening: Evening(list.words, seed), skipped_words: list.skipped }
-  ending = play_on_screen(edit state, options.pace.tick) catch e {
-    return io.report(1, "departing: can't use the terminal: {e}")
+  exit_code = play_on_screen(edit state, options.pace.tick)
+
+  // However the game ended, the poem is kept, along with a finished word that's still on the board.
+  state.evening.send()
+  if state.evening.poem.text() is some(text) {
+    keep_poem(poems, text) catch e { return io.report(1, "departing: {e.message}") }
   }
 
-  match ending {
-    :quit => 0
-    :interrupted => 130  // as a shell reports Ctrl-C
-  }
+  exit_code
 }

@@ -2,7 +2,9 @@
 import sim
 import tasks
 import extra/tui
-import server/scenarios { HostProcess, becomes_true, run_command, start_command, wait, write_file }
+import server/scenarios {
+  HostProcess, becomes_true, read_file, run_command, start_command, wait, write_file,
+}
 
 fn screen(game: HostProcess) -> Text {
   var pane = tui.Pane.new(80, 24, 0)
@@ -94,5 +96,76 @@ test "a seed repeats an evening, and the pace sets its speed" with scenarios {
     })
 
     expect screens[0].contains("╡") and screens[0] == screens[1] and screens[1] == screens[2]
+  })
+}
+
+// Starts a game whose only word is this letter, and catches it.
+fn catch_word(letter: Str, arguments: Str = "") -> HostProcess {
+  write_file(letter, letter)
+  game = start_game("--words {letter} --seed 3 {arguments}")
+  while under_brake(game) != letter[0] { wait(100ms) }
+  game.type_text(" ")
+  expect becomes_true(1s, () => screen(game).contains("Enter sends it"))
+  game
+}
+
+test "however the player leaves, the poem is added after the earlier ones" with scenarios {
+  scenarios.run(main, autostart: false, () => {
+    write_file("poems.txt", "An earlier poem\n\n")
+    game = catch_word("a")
+    match each(0..5) {
+      0 => game.type_text("\rq")
+      1 => game.type_text("q")
+      2 => game.type_text("\x03")
+      3 => game.signal(:term)
+      else => game.signal(:hup)
+    }
+
+    expect game.wait_for_exit(1s) is not none
+    scenarios.power_loss()
+    expect read_file("poems.txt")
+      == "An earlier poem\n\nThe 18:05 to A\n\nAll stations to a\n\n(1 point)\n\n"
+  })
+}
+
+test "two players who leave together both keep their poems" with scenarios {
+  scenarios.run(main, autostart: false, () => {
+    games = [catch_word("a", "--poems book"), catch_word("b", "--poems book")]
+    for game in games { game.type_text("q") }
+    for game in games { expect game.wait_for_exit(5s) == 0 }
+    (a, b) = (
+      "The 18:05 to A\n\nAll stations to a\n\n(1 point)\n\n",
+      "The 18:05 to B\n\nAll stations to b\n\n(1 point)\n\n",
+    )
+    expect read_file("book") == a + b or read_file("book") == b + a
+  })
+}
+
+test "a poem that can't be saved is printed, and the earlier ones are unharmed" with scenarios {
+  scenarios.run(main, autostart: false, () => {
+    write_file("poems.txt", "An earlier poem\n\n")
+    game = catch_word("a")
+    scenarios.set_disk_fault(:full)
+    game.type_text("q")
+    expect game.wait_for_exit(5s) == 1
+    expect game.terminal_output().contains("The 18:05 to A")
+    expect game.terminal_output().contains("can't save the poem")
+    expect read_file("poems.txt") == "An earlier poem\n\n"
+  })
+}
+
+test "an evening with no words saves nothing" with scenarios {
+  scenarios.run(main, autostart: false, () => {
+    game = start_game("")
+    game.type_text("q")
+    expect game.wait_for_exit(1s) == 0 and read_file("poems.txt") is none
+  })
+}
+
+test "the poem isn't saved into the word list" with scenarios {
+  scenarios.run(main, autostart: false, () => {
+    write_file("poems.txt", "moon")
+    result = run_command("--words ./poems.txt", has_terminal: true)
+    expect result.exit_code == 2 and result.stderr.contains("choose another file")
   })
 }
