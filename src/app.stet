@@ -7,14 +7,16 @@ import ./row { Row }
 pub const crossing_ticks = 64
 
 // A train that's crossing the board, and the row that it's taking away.
-pub data Crossing { row: Row, ticks: Size = 0 }
+pub data Crossing { row: Row, ticks: CrossingTime = 0 }
 
-pub type Scene = welcome | playing | paused | crossing(Crossing) | closing
+type CrossingTime = Int where 0 <= it <= crossing_ticks
+
+pub type Scene = welcome | playing | paused | crossing(Crossing)
 
 pub data App {
   evening: Evening,
   // How many of the list's entries the board can't show.
-  skipped_words: Size = 0,
+  skipped_words: Int = 0,
   scene: Scene = :welcome,
   // Whether the terminal is large enough to show the board.
   has_room: Bool = true,
@@ -34,7 +36,7 @@ pub fn App.press(edit self, key: Key) {
   match @scene {
     :welcome | :paused => if key is :enter | :char(' ' | 'p' | 'P') { @scene = :playing }
     :playing => @play(key)
-    :crossing(_) | :closing => {}
+    :crossing(_) => {}
   }
 }
 
@@ -67,7 +69,7 @@ pub fn App.tick(edit self) {
   } else if edit @scene is :crossing(train) and train.ticks < crossing_ticks {
     train.ticks += 1
   } else if @scene is :crossing(_) {
-    @scene = if @evening.is_over() { :closing } else { :playing }
+    @scene = :playing
   }
 }
 

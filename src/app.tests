@@ -40,5 +40,5 @@ test "a crossing train takes no keys, and no time from the next" {
 test "an evening that's left alone comes to an end" {
   var state = playing("sea")
   run_for(edit state, 20_000)
-  expect state.scene is :closing and state.evening.train() == 12
+  expect state.evening.is_over() and state.evening.train() == 12
 }

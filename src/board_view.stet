@@ -59,7 +59,7 @@ fn small_letter(game: Evening, column: Column, letter: Letter) -> Char {
   Char(if game.outlook.useful.has(column, letter) { letter.upper_ascii() } else { letter })
 }
 
-fn draw_flap(edit frame: Frame, left: Int, top: Int, letter: Letter, style: Style) {
+fn draw_flap(edit frame: Frame, left: Int, top: Size, letter: Letter, style: Style) {
   face = if style.reverse { style.color } else { style.background }
   frame.put(left, top, "▄".repeat(flap_width), ink(face))
   for y, line in font.glyph(letter) { frame.put(left, top + 1 + y, " {line} ", style) }
@@ -87,12 +87,15 @@ fn draw_choices(edit frame: Frame, game: Evening, column: Column) {
 }
 
 // Shows a word on flaps, in the middle of the frame.
-pub fn draw_sign(edit frame: Frame, top: Int, text: Spelling) {
+pub fn draw_sign(edit frame: Frame, top: Size, text: Spelling) {
   left = (frame.columns - text.size * (flap_width + 1)) / 2
   for at, letter in text.bytes {
     draw_flap(edit frame, left + at * (flap_width + 1), top, letter, caught_flap)
   }
 }
+
+const carriage_width = 2 * row.width + 3
+const engine_width = 13
 
 const engine: List<Text> = [
   " ▄▄▄▄▄    ▄▄ ",
@@ -104,8 +107,8 @@ const engine: List<Text> = [
 // The train runs over the flaps with `cargo` in its carriage, and lets go of those that it passes.
 pub fn draw_crossing(edit frame: Frame, train: Crossing, cargo: Str) {
   window = cargo.chars.map(letter => "{letter} ").join("").pad_end(2 * row.width)
-  length = window.size + 3 + engine[0].char_count()
-  tail = (frame.columns + length) * train.ticks / crossing_ticks - length
+  length = carriage_width + engine_width
+  tail = (paint.columns + length) * train.ticks / crossing_ticks - length
   for column, flap in train.row.flaps {
     style = if flap.is_stopped and left_edge(column) > tail { caught_flap } else { unlit_flap }
     draw_flap(edit frame, left_edge(column), flap_top, flap.letter, style)

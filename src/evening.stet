@@ -20,6 +20,8 @@ pub type Evening {
   announcements: List<Text>,
   rng: random.Rng,
 }
+  claim @announcements.size == train_count
+
   // What's worked out from the stopped letters is never out of date.
   claim @outlook == hints.outlook(@list, @row.stops(), @poem)
   claim @outlook.useful == hints.useful_letters(@list, @row.stops())

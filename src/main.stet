@@ -1,6 +1,8 @@
 // departing
 //
 // Poems Now Departing, a word game on a departure board.
+must only panic explicitly
+
 import cli
 import io
 import screen_io { ScreenIo }

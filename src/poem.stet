@@ -1,10 +1,14 @@
 // The evening's poem, and what its words score.
+import ./row
 import ./words { Word }
 
 pub const verse_size = 4
 
+// The most is for a rhyme that fills the row.
+pub type Points = Int where 0 <= it <= 2 * row.width * row.width
+
 // Each train's announcement opens a line, and its row ends it. A row that was wiped has no word.
-pub data Line { opening: Text, word: Word?, points: Size }
+pub data Line { opening: Text, word: Word?, points: Points }
 
 pub type Poem { pub readonly lines: List<Line> = [] }
   // A line that's been written is never changed or lost.
@@ -32,7 +36,7 @@ pub fn Poem.would_rhyme(self, word: Word) -> Bool {
     and not @lines.any(line => line.word is some(other) and other.text == word.text)
 }
 
-pub fn Poem.points_for(self, word: Word) -> Size {
+pub fn Poem.points_for(self, word: Word) -> Points {
   claim result == word.text.size * word.text.size * if rhymes_in(@lines, word) { 2 } else { 1 }
 
   by_length = word.text.size * word.text.size

@@ -8,7 +8,7 @@ fn poem_of(rows: Str) -> Poem {
   poem
 }
 
-fn points(rows: Str) -> List<Size> { poem_of(rows).lines.map(line => line.points) }
+fn points(rows: Str) -> List<Points> { poem_of(rows).lines.map(line => line.points) }
 
 test "a word scores its length squared, and a wiped row nothing" {
   expect points("a cat - platform") == [1, 9, 0, 64]

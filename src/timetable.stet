@@ -4,7 +4,7 @@ import random
 pub const train_count = 12
 
 // At the usual pace, the first train takes 45 seconds and the last about 28.
-pub fn ticks_for(train: Int) -> Int { 1800 - 60 * train }
+pub fn ticks_for(train: Size) -> Int { 1800 - 60 * train }
 
 // The signal turns red when a train is this close.
 pub const warning_ticks = 280
@@ -39,5 +39,7 @@ const openings: List<Text> = [
 
 // Returns an announcement for each train, with no two alike.
 pub fn announcements(edit rng: random.Rng) -> List<Text> {
+  claim result.size == train_count
+
   rng.sample(openings, train_count - 1) + ["This service terminates at"]
 }

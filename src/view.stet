@@ -25,10 +25,10 @@ pub fn draw(state: App, size: (Int, Int)) -> Frame {
   var stage = paint.blank((paint.columns, paint.rows))
   match state.scene {
     :welcome => draw_welcome(edit stage, state.evening, state.skipped_words)
+    :playing | :paused if state.evening.is_over() => draw_closing(edit stage, state.evening.poem)
     :playing => draw_game(edit stage, state.evening, is_paused: false)
     :paused => draw_game(edit stage, state.evening, is_paused: true)
     :crossing(train) => draw_crossing(edit stage, state.evening, train)
-    :closing => draw_closing(edit stage, state.evening.poem)
   }
 
   frame.put_frame((frame.columns - paint.columns) / 2, (frame.rows - paint.rows) / 2, stage)
@@ -46,7 +46,7 @@ const instructions = """
   Pink capitals lead to a rhyme.
   """
 
-fn draw_welcome(edit frame: Frame, game: Evening, skipped_words: Size) {
+fn draw_welcome(edit frame: Frame, game: Evening, skipped_words: Int) {
   board_view.draw_sign(edit frame, 2, "poems")
   centered(edit frame, 7, "N O W   D E P A R T I N G", bold(amber))
   for y, line in instructions.lines() { frame.put(margin, 10 + y, line, ink(cream)) }
@@ -61,6 +61,8 @@ fn draw_welcome(edit frame: Frame, game: Evening, skipped_words: Size) {
 }
 
 fn draw_game(edit frame: Frame, game: Evening, is_paused: Bool) {
+  require not game.is_over()
+
   draw_header(edit frame, game.train(), game.poem.score())
   draw_verse(edit frame, game)
   board_view.draw(edit frame, game)
@@ -77,7 +79,7 @@ fn draw_game(edit frame: Frame, game: Evening, is_paused: Bool) {
 
 fn draw_crossing(edit frame: Frame, game: Evening, train: Crossing) {
   lines = game.poem.lines
-  last = lines.size - 1
+  last = Size.of(lines.size - 1) else panic("a train crosses only after it has written a line")
   draw_header(edit frame, last, game.poem.score())
   for index in last - last % poem.verse_size..=last { draw_line(edit frame, index, lines[index]) }
 
@@ -117,6 +119,8 @@ fn draw_line(edit frame: Frame, index: Size, line: Line) {
 
 // The verse so far, and then the line that's being caught.
 fn draw_verse(edit frame: Frame, game: Evening) {
+  require not game.is_over()
+
   verse = game.poem.verse()
   for at, line in verse { draw_line(edit frame, game.train() - verse.size + at, line) }
 
@@ -168,6 +172,8 @@ fn draw_ideas(edit frame: Frame, y: Int, label: Str, ideas: [Text], color: tui.C
 
 // The train creeps toward the signal, and wipes the row when it gets there.
 fn draw_track(edit frame: Frame, game: Evening) {
+  require not game.is_over()
+
   signal = paint.columns - margin - 2
   nose = margin + (signal - margin) * game.ticks_waited / timetable.ticks_for(game.train())
   is_close = game.ticks_left() < timetable.warning_ticks

@@ -9,7 +9,7 @@ pub data Word { text: Spelling, sound: Text }
 pub data WordList {
   words: List<Word>,
   // How many entries were left out because the board can't show them.
-  skipped: Size,
+  skipped: Int,
 }
 
 const built_in_source: Str = embed "words.txt"
@@ -58,6 +58,8 @@ fn sound_from_spelling(text: Str) -> Str {
 
 // Returns where the last run of vowels begins.
 fn last_vowels(text: Str) -> Size? {
+  claim if result is some(at) { at < text.size and text[at].is_letter() }
+
   for at in reverse 0..text.size {
     if is_vowel(text, at) and (at == 0 or not is_vowel(text, at - 1)) { return at }
   }
@@ -66,6 +68,8 @@ fn last_vowels(text: Str) -> Size? {
 }
 
 fn is_vowel(text: Str, at: Size) -> Bool {
+  require at < text.size
+
   match text[at] {
     'a' | 'e' | 'i' | 'o' => true
     'u' => at == 0 or text[at - 1] != 'q'
