@@ -59,7 +59,7 @@ pub fn departure_time(line: Size) -> Text {
 }
 
 pub fn Line.text(self) -> Text {
-  if @word is some(word) { "{@opening} {word.text}" } else { "{@opening} ..." }
+  if @word is some(word) { "{@opening} {word.text}" } else { "{@opening.trim_suffix(",")}..." }
 }
 
 // A poem is named after its best word, so one with no words has no title.

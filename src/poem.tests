@@ -32,7 +32,7 @@ test "the poem is set out in verses, and named after its best word" {
     The 19:07 to Spoon
 
     Change here for moon
-    Change here for ...
+    Change here for...
     Change here for spoon
     Change here for sea
 
@@ -44,3 +44,8 @@ test "the poem is set out in verses, and named after its best word" {
 }
 
 test "there's no poem without a word" { expect poem_of(each("", "- -")).text() is none }
+
+test "a wiped row trails off without its comma" {
+  expect Line { opening: "Through the window,", word: none, points: 0 }.text()
+    == "Through the window..."
+}
