@@ -31,6 +31,11 @@ pub fn App.press(edit self, key: Key) {
     row.is_brake_pulled(old @evening.row, @evening.row)
   }
 
+  // Only the keys that catch, clear or send can affect a flap.
+  claim if key is not :enter | :backspace | :char(' ' | 'x' | 'X') {
+    @evening.row.flaps == old @evening.row.flaps
+  }
+
   if key is :char('q' | 'Q') { @has_quit = true }
   if not @has_room { return }
   match @scene {
@@ -63,6 +68,10 @@ pub fn App.set_room(edit self, has_room: Bool) {
 
 pub fn App.tick(edit self) {
   claim row.moves_in_order(old @evening.row, @evening.row)
+
+  // Time never takes a stopped letter, except with a train that writes the row into the poem.
+  claim @evening.row.stops() == (old @evening.row).stops()
+    or @evening.train() == old @evening.train() + 1
 
   if @scene is :playing {
     @watch_for_train((edit game) => game.tick())

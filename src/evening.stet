@@ -95,6 +95,7 @@ pub fn Evening.release_all(edit self) {
 // Sends the row off without waiting for its train, if it spells a word.
 pub fn Evening.send(edit self) {
   claim (@train() > old @train()) == (old @outlook.spelled is not none and not (old self).is_over())
+  claim if @train() == old @train() { @row.flaps == old @row.flaps }
 
   if @outlook.spelled is not none and not @is_over() { @depart() }
 }

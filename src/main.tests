@@ -169,3 +169,13 @@ test "the poem isn't saved into the word list" with scenarios {
     expect result.exit_code == 2 and result.stderr.contains("choose another file")
   })
 }
+
+test "shrinking the terminal holds the game" with scenarios {
+  scenarios.run(main, autostart: false, () => {
+    game = start_game("")
+    game.resize(40, 10)
+    expect becomes_true(1s, () => screen(game).contains("The board needs 72 by 24"))
+    game.resize(80, 24)
+    expect becomes_true(1s, () => screen(game).contains("Held at a signal"))
+  })
+}

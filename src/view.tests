@@ -1,6 +1,7 @@
 import ./app { playing, run_for }
 import ./evening { catch_letters }
 import ./font
+import ./paint
 import ./row { Letter }
 
 fn screen(state: App) -> Text { draw(state, (72, 24)).text() }
@@ -72,4 +73,47 @@ test "the screen suggests words, and lists a column's last few useful letters" {
 
   catch_letters(edit state.evening, ".z")
   expect screen(state).contains("No word fits")
+}
+
+type Step = left | right | brake | clear | send | pause | wait(u8) | miss_train
+
+// Reads from the screen whether a flap is lit, or caught.
+fn flap_style(frame: Frame, column: Int) -> tui.Style {
+  var left = 0
+  for run in frame.runs()[12] {
+    left += run.text.char_count()
+    if left > 5 + 8 * column { return run.style }
+  }
+
+  panic("flap {column} isn't drawn")
+}
+
+test "whatever is pressed, the lit flaps are those that a listed word fits" (steps: List<Step>) {
+  // Most letters fit at first, so that random catches get somewhere.
+  list = "a be cab deaf egg fig hijack klaxon moon purest quiz vow wry oxygen stardust"
+  var state = playing(list)
+  for step in steps {
+    match step {
+      :left => state.press(:left)
+      :right => state.press(:right)
+      :brake => state.press(:char(' '))
+      :clear => state.press(:backspace)
+      :send => state.press(:enter)
+      :pause => state.press(:char('p'))
+      :wait(ticks) => run_for(edit state, ticks)
+      :miss_train => run_for(edit state, 1900)
+    }
+
+    frame = draw(state, (72, 24))
+    text = frame.text()
+    if not text.contains("╡") { continue }
+    letters = List.filled_by(8, column => letter_on_flap(text, column))
+    styles = List.filled_by(8, column => flap_style(frame, column))
+    caught = List.filled_by(8, column => column).filter(column => styles[column].reverse)
+    for column, style in styles {
+      is_useful =
+        list.words().any(word => (caught + [column]).all(at => word.get(at) == letters[at]))
+      expect is_useful == [paint.green, paint.pink, paint.amber].has(style.color)
+    }
+  }
 }

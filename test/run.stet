@@ -1,5 +1,7 @@
-// Types into the built program, PROGRAM, on a terminal of its own, and checks what it draws.
+// Types into the built program, PROGRAM, on a terminal of its own. It plays one word from a list of
+// a million, and checks that the poem is saved.
 import exec
+import io
 import net
 import settings
 import tasks
@@ -13,8 +15,25 @@ fn wait_for(terminal: net.Conn, edit screen: tui.Pane, text: Str) {
   }
 }
 
+// Counts from a to z, then from aa, and so on. So whichever letter is caught first is a word.
+fn huge_list() -> Text {
+  var list = ""
+  for number in 1..=1_000_000 {
+    var rest = number
+    while rest > 0 {
+      list.push_char(Char(u8('a' + (rest - 1) % 26)))
+      rest = (rest - 1) / 26
+    }
+
+    list.add("\n")
+  }
+
+  list
+}
+
 fn main() {
-  program = settings.program("PROGRAM") else panic("PROGRAM isn't set")
+  io.save("list.txt", huge_list())
+  program = settings.text("PROGRAM") else panic("PROGRAM isn't set")
   options = exec.Start {
     input: :terminal,
     output: :terminal,
@@ -23,18 +42,20 @@ fn main() {
     input_permit: exec.any_input(),
   }
 
-  // To pass arguments, write "{program} ARG" in place of `program`.
-  :started(child) = exec.start(program, options) else panic("it didn't start")
+  :started(child) = exec.start("{program} --words list.txt", options) else panic("it didn't start")
   terminal = Exec.stream(child, :input) else panic("it has no terminal")
   var screen = tui.Pane.new(80, 24, 0)
-  wait_for(terminal, edit screen, "Press Enter")
+  wait_for(terminal, edit screen, "1,000,000 words")
   terminal.add("\r".bytes)
   wait_for(terminal, edit screen, "╚")
-  terminal.add("\x1b[C".bytes)
-  wait_for(terminal, edit screen, "               ╚")
+  terminal.add(" ".bytes)
+  wait_for(terminal, edit screen, "Enter sends it for 1.")
+  terminal.add("\r".bytes)
+  wait_for(terminal, edit screen, "Train 2 of 12   Score 1")
   terminal.add("q".bytes)
 
   // Read to the end, since it can't end while the terminal's buffer is full.
   while tasks.limit_waits(10s, () => terminal.next()) is not none {}
   if not exec.wait_for_end(child) is :exited(0) { panic("it didn't end cleanly") }
+  if not io.read_text("poems.txt").ends_with("(1 point)\n\n") { panic("the poem wasn't saved") }
 }
