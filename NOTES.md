@@ -4,6 +4,7 @@
 - The spec doesn't say where in the row a word sits. Here it starts in the first column, like a destination.
 - It doesn't say what a bad catch costs. Here a flap can be let go again, so it only costs time.
 - A supplied list has no pronunciations, so its rhymes are guessed from spelling, unless it names them.
+- "The one shown on that tick" is taken to mean the last frame that the program sent. It makes no allowance for a slow connection.
 
 ## Rules that must always hold
 1. A flap only ever moves on to the next letter, from A to Z and round again. It never skips or goes back.
@@ -11,3 +12,15 @@
 3. A lit letter never lies: some listed word fits it and every letter that I've stopped. No such letter is left dark.
 4. Only a listed word scores, by its length and its rhyme, and a train never wipes a word that I've finished.
 5. My poem isn't lost when I leave, and saving it never harms an earlier one.
+
+## Other rules
+- A row spells a word only if no flap beyond that word is stopped.
+- A catch that fits no word is still made, and turns the stopped flaps red.
+- The first train takes 45 seconds at the `local` pace, and each one after it takes 1.5 seconds less. No time passes while a train crosses the board.
+- Each train deals the eight speeds out afresh. The flaps keep their letters, and the brake goes back to the first column.
+- The game pauses when it's suspended, or when the terminal is too small.
+- A wiped row leaves its announcement trailing off in "...". A poem is named after its best word, and one with no words isn't saved.
+- A finished word that's on the board when the player leaves goes into the poem.
+- A list is read without regard to case, and a repeated word keeps its first rhyme.
+- A list that can't be read, has no playable word or is also the file of poems is refused, with exit code 2.
+- If the poem can't be saved, it's still printed, and the exit code is 1.
