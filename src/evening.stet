@@ -1,5 +1,4 @@
 // One evening's game: a row for each train, and the poem that they leave behind.
-import arrays
 import random
 import ./hints { Outlook }
 import ./poem { Poem }
@@ -48,7 +47,8 @@ pub fn Evening.new(take list: List<Word>, seed: u64) -> Evening {
   claim is_permutation(result.list, old list)
 
   var rng = random.new(seed)
-  letters: [Letter; width] = arrays.filled_by(_ => Letter(rng.between('a', 'z')))
+  var letters: [Letter; width] = ['a'; width]
+  for edit letter in letters { letter = Letter(rng.between('a', 'z')) }
   first_row = Row(letters, shuffled_periods(edit rng))
   announcements = timetable.announcements(edit rng)
 

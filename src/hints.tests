@@ -1,8 +1,8 @@
-import arrays
-
 // Reads a row such as "s.a", in which a dot is a flap that's spinning.
 pub fn stops_of(pattern: Str) -> Stops {
-  arrays.filled_by(column => Letter.of(try pattern.get(column)))
+  var stops: Stops = [none; width]
+  for column, byte in pattern.bytes { stops[column] = Letter.of(byte) }
+  stops
 }
 
 // Lists each column's lit letters.

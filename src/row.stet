@@ -1,6 +1,4 @@
 // The row of flaps, and the single brake that stops them.
-import arrays
-
 pub const width = 8
 
 pub type Column = Int where 0 <= it < width
@@ -42,9 +40,9 @@ pub spec fn moves_in_order(before: Row, after: Row) -> Bool {
 }
 
 pub fn Row.new(letters: [Letter; width], periods: [Period; width]) -> Row {
-  Row {
-    flaps: arrays.filled_by(column => Flap { letter: letters[column], period: periods[column] }),
-  }
+  var flaps = [Flap { letter: 'a', period: 1 }; width]
+  for column, letter in letters { flaps[column] = Flap { letter, period: periods[column] } }
+  Row { flaps }
 }
 
 pub fn Row.stops(self) -> Stops {
@@ -52,7 +50,12 @@ pub fn Row.stops(self) -> Stops {
     result[column] == if @flaps[column].is_stopped { some(@flaps[column].letter) } else { none }
   }
 
-  arrays.map(@flaps, flap => if flap.is_stopped { some(flap.letter) } else { none })
+  var stops: Stops = [none; width]
+  for column, flap in @flaps {
+    if flap.is_stopped { stops[column] = flap.letter }
+  }
+
+  stops
 }
 
 pub fn Row.tick(edit self) {
