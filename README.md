@@ -37,11 +37,11 @@ Words are separated by spaces or lines, and `#` begins a comment. Those of 1 to 
 
 ## What's proved
 - No key or tick makes a flap skip a letter or go back.
-- Space stops or frees just the flap under the brake, and changes no letter. Moving, pausing and waiting never free it, until a train takes the row.
+- During play, Space stops or frees just the flap under the brake, and changes no letter. Moving, pausing and waiting never free it, until a train takes the row.
 - A letter counts as useful exactly when some listed word fits it and every letter that's stopped, and that's never out of date.
 - A row that departs has a word in the poem exactly when its stopped letters spell a listed one. That word scores as described above, given which words rhyme, and any other row scores nothing.
 - The only way that the program changes a file is by adding to its end.
-- No index or sum in the game's own code can crash it.
+- No bad index or arithmetic in the game's own code can crash it, short of a counter running out.
 
 ## What's only tested
 - That the screen shows the right letters and lights, and that a key acts on the last frame that was drawn.

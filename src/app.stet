@@ -58,10 +58,14 @@ fn App.play(edit self, key: Key) {
 }
 
 pub fn App.pause(edit self) {
+  claim identical(@evening, old @evening)
+
   if @scene is :playing { @scene = :paused }
 }
 
 pub fn App.set_room(edit self, has_room: Bool) {
+  claim identical(@evening, old @evening)
+
   @has_room = has_room
   if not has_room { @pause() }
 }
