@@ -23,13 +23,43 @@ pub data App {
   has_quit: Bool = false,
 }
 
+// The board is showing, and the keys work on it.
+spec fn App.is_in_play(self) -> Bool { @scene is :playing and @has_room }
+
 pub fn App.press(edit self, key: Key) {
   claim row.moves_in_order(old @evening.row, @evening.row)
 
   // Space stops the flap that's under the brake, on the letter that it's showing.
-  claim if old @scene is :playing and old @has_room and key == :char(' ') {
+  claim if (old self).is_in_play() and key == :char(' ') {
     row.is_brake_pulled(old @evening.row, @evening.row)
   }
+
+  // The brake moves one column in the key's direction, and stops at the ends of the row.
+  claim if (old self).is_in_play() and key is :left | :char('a' | 'A' | 'h' | 'H') {
+    @evening.row.brake == max(old @evening.row.brake - 1, 0)
+  }
+
+  claim if (old self).is_in_play() and key is :right | :char('d' | 'D' | 'l' | 'L') {
+    @evening.row.brake == min(old @evening.row.brake + 1, row.width - 1)
+  }
+
+  // Backspace and x let every flap go.
+  claim if (old self).is_in_play() and key is :backspace | :char('x' | 'X') {
+    every flap in @evening.row.flaps { not flap.is_stopped }
+  }
+
+  // Enter sends a finished word, and no other key touches the poem.
+  claim if (old self).is_in_play() and key is :enter and (old @evening).has_word_to_send() {
+    @evening.train() == old @evening.train() + 1
+  } else {
+    identical(@evening.poem, old @evening.poem)
+  }
+
+  // Wherever the player is, q leaves, and no other key does.
+  claim @has_quit == (old @has_quit or key is :char('q' | 'Q'))
+
+  // A key that's pressed out of play can't disturb the game.
+  claim if not (old self).is_in_play() { identical(@evening, old @evening) }
 
   // Only the keys that catch, clear or send can affect a flap.
   claim if key is not :enter | :backspace | :char(' ' | 'x' | 'X') {

@@ -1,4 +1,5 @@
 import ./evening { catch_letters, evening_with }
+import ./hints { stops_of }
 
 pub fn playing(list: Str) -> App { App { evening: evening_with(list), scene: :playing } }
 
@@ -41,4 +42,27 @@ test "an evening that's left alone comes to an end" {
   var state = playing("sea")
   run_for(edit state, 20_000)
   expect state.evening.is_over() and state.evening.train() == 12
+}
+
+test "each of the keys for left and right moves the brake its own way" {
+  (left, right): (Key, Key) = each(
+    (:left, :right),
+    (:char('a'), :char('d')),
+    (:char('A'), :char('D')),
+    (:char('h'), :char('l')),
+    (:char('H'), :char('L')),
+  )
+  var state = playing("sea")
+  for _ in 0..3 { state.press(right) }
+  expect state.evening.row.brake == 3
+  state.press(left)
+  expect state.evening.row.brake == 2
+}
+
+test "Backspace and x let every flap go, and leave the brake where it is" {
+  var state = playing("sea")
+  catch_letters(edit state.evening, "s.a....z")
+  expect state.evening.row.stops() == stops_of("s.a....z")
+  state.press(each(:backspace, :char('x'), :char('X')))
+  expect state.evening.row.stops() == stops_of("") and state.evening.row.brake == 7
 }

@@ -92,9 +92,13 @@ pub fn Evening.release_all(edit self) {
   @outlook = hints.outlook(@list, @row.stops(), @poem)
 }
 
+pub spec fn Evening.has_word_to_send(self) -> Bool {
+  @outlook.spelled is not none and not @is_over()
+}
+
 // Sends the row off without waiting for its train, if it spells a word.
 pub fn Evening.send(edit self) {
-  claim (@train() > old @train()) == (old @outlook.spelled is not none and not (old self).is_over())
+  claim (@train() > old @train()) == (old self).has_word_to_send()
   claim if @train() == old @train() { @row.flaps == old @row.flaps }
 
   if @outlook.spelled is not none and not @is_over() { @depart() }

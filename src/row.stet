@@ -71,13 +71,13 @@ pub fn Row.tick(edit self) {
 }
 
 pub fn Row.move_left(edit self) {
-  claim @flaps == old @flaps
+  claim @flaps == old @flaps and @brake == max(old @brake - 1, 0)
 
   if @brake > 0 { @brake -= 1 }
 }
 
 pub fn Row.move_right(edit self) {
-  claim @flaps == old @flaps
+  claim @flaps == old @flaps and @brake == min(old @brake + 1, width - 1)
 
   if @brake < width - 1 { @brake += 1 }
 }
