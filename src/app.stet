@@ -48,11 +48,12 @@ pub fn App.press(edit self, key: Key) {
     every flap in @evening.row.flaps { not flap.is_stopped }
   }
 
-  // Enter sends a finished word, and no other key touches the poem.
+  // Enter sends a finished word, and no other key touches the poem or the clock.
   claim if (old self).is_in_play() and key is :enter and (old @evening).has_word_to_send() {
-    @evening.train() == old @evening.train() + 1
+    evening.has_departed(old @evening, @evening)
   } else {
     identical(@evening.poem, old @evening.poem)
+      and @evening.ticks_waited == old @evening.ticks_waited
   }
 
   // Wherever the player is, q leaves, and no other key does.
@@ -106,6 +107,13 @@ pub fn App.tick(edit self) {
   // Time never takes a stopped letter, except with a train that writes the row into the poem.
   claim @evening.row.stops() == (old @evening.row).stops()
     or @evening.train() == old @evening.train() + 1
+
+  // No time passes on the welcome screen, in a pause or while a train crosses.
+  claim if old @scene is :playing and not (old @evening).is_over() {
+    evening.keeps_time(old @evening, @evening)
+  } else {
+    identical(@evening, old @evening)
+  }
 
   if @scene is :playing {
     @watch_for_train((edit game) => game.tick())

@@ -19,7 +19,7 @@ pub type Evening {
   announcements: List<Text>,
   rng: random.Rng,
 }
-  claim @announcements.size == train_count
+  claim @announcements.size == train_count and @poem.lines.size <= train_count
 
   // What's worked out from the stopped letters is never out of date.
   claim @outlook == hints.outlook(@list, @row.stops(), @poem)
@@ -104,6 +104,26 @@ pub fn Evening.send(edit self) {
   if @outlook.spelled is not none and not @is_over() { @depart() }
 }
 
+// A tick brings the train if that's due. Otherwise it turns the flaps, and leaves the brake alone.
+pub spec fn keeps_time(before: Evening, after: Evening) -> Bool {
+  if before.ticks_waited + 1 >= timetable.ticks_for(before.train()) {
+    return has_departed(before, after)
+  }
+
+  after.train() == before.train()
+    and after.ticks_waited == before.ticks_waited + 1
+    and row.has_ticked(before.row, after.row)
+    and after.row.brake == before.row.brake
+}
+
+// The next train starts with all of its time, every flap free and the brake in the first column.
+pub spec fn has_departed(before: Evening, after: Evening) -> Bool {
+  after.train() == before.train() + 1
+    and after.ticks_waited == 0
+    and after.row.brake == 0
+    and every flap in after.row.flaps { not flap.is_stopped }
+}
+
 pub fn Evening.tick(edit self) {
   // Time never takes a stopped letter, except with a train that writes the row into the poem.
   claim @row.stops() == (old @row).stops() or @train() == old @train() + 1
@@ -116,7 +136,7 @@ pub fn Evening.tick(edit self) {
 
 fn Evening.depart(edit self) {
   require not @is_over()
-  claim @train() == old @train() + 1
+  claim has_departed(old self, self)
 
   @poem.add(@announcements[@train()], @outlook.spelled)
   @row.wipe(shuffled_periods(edit @rng))

@@ -73,3 +73,15 @@ test "every letter comes round twice, even for the last train" {
   slowest_lap = 26 * (periods.max() else panic("there are periods"))
   expect 2 * slowest_lap < timetable.ticks_for(train_count - 1)
 }
+
+test "each train deals the same speeds out afresh" {
+  var game = evening_with("sea"), deals = Set<List<Period>>()
+  while not game.is_over() {
+    deal = game.row.flaps.map(flap => flap.period)
+    expect deal.sorted() == [9, 10, 11, 12, 13, 14, 15, 16]
+    deals.add(deal)
+    game.depart()
+  }
+
+  expect deals.size == 12
+}

@@ -179,3 +179,34 @@ test "shrinking the terminal holds the game" with scenarios {
     expect becomes_true(1s, () => screen(game).contains("Held at a signal"))
   })
 }
+
+test "at the local pace the first train takes 45 seconds, and each later one 1.5 less" {
+  var game = Evening(words.parse("sea").words, 1)
+  for train in 0..12 {
+    var waited = 0s
+    while game.train() == train {
+      game.tick()
+      waited += Pace.local.tick
+    }
+
+    expect waited == 45s - 1500ms * train
+  }
+}
+
+test "the first train is on time by the clock, however busy the keys are" with scenarios {
+  set_time_limit(120s)
+  scenarios.run(main, autostart: false, () => {
+    game = start_command("", has_terminal: true)
+    game.type_text("\r")
+    due = Clock.monotonic() + 45s
+    for _ in 0..100 {
+      game.type_text("da")
+      wait(7ms)
+    }
+
+    wait(due - 100ms - Clock.monotonic())
+    expect not screen(game).contains("leaves empty")
+    wait(200ms)
+    expect screen(game).contains("The 18:05 leaves empty.")
+  })
+}

@@ -58,14 +58,19 @@ pub fn Row.stops(self) -> Stops {
   stops
 }
 
-pub fn Row.tick(edit self) {
-  // A stopped flap stays as it is. Any other turns once it has shown its letter for its period.
-  claim every column in 0..width {
-    was = old @flaps[column]
+// A stopped flap stays as it is. Any other turns once it has shown its letter for its period.
+pub spec fn has_ticked(before: Row, after: Row) -> Bool {
+  every column in 0..width {
+    was = before.flaps[column]
+    now = after.flaps[column]
     is_due = not was.is_stopped and was.ticks_shown + 1 >= was.period
-    @flaps[column].is_stopped == was.is_stopped
-      and @flaps[column].letter == if is_due { next_letter(was.letter) } else { was.letter }
+    now.is_stopped == was.is_stopped
+      and now.letter == if is_due { next_letter(was.letter) } else { was.letter }
   }
+}
+
+pub fn Row.tick(edit self) {
+  claim has_ticked(old self, self)
 
   for edit flap in @flaps { flap.tick() }
 }

@@ -3,8 +3,12 @@ import random
 
 pub const train_count = 12
 
-// At the usual pace, the first train takes 45 seconds and the last about 28.
-pub fn ticks_for(train: Size) -> Int { 1800 - 60 * train }
+pub fn ticks_for(train: Size) -> Int {
+  // At the usual 25 ms a tick, the first train takes 45 seconds, and each later one 1.5 less.
+  claim 25 * result == 45_000 - 1_500 * train
+
+  1800 - 60 * train
+}
 
 // The signal turns red when a train is this close.
 pub const warning_ticks = 280
