@@ -56,6 +56,9 @@ pub fn App.press(edit self, key: Key) {
       and @evening.ticks_waited == old @evening.ticks_waited
   }
 
+  // Esc and p pause the game.
+  claim if (old self).is_in_play() and key is :escape | :char('p' | 'P') { @scene is :paused }
+
   // Wherever the player is, q leaves, and no other key does.
   claim @has_quit == (old @has_quit or key is :char('q' | 'Q'))
 
@@ -88,14 +91,17 @@ fn App.play(edit self, key: Key) {
   }
 }
 
+// A crossing train has already written its line, so a pause can cut it short.
 pub fn App.pause(edit self) {
   claim identical(@evening, old @evening)
+  claim if old @scene is :welcome { @scene is :welcome } else { @scene is :paused }
 
-  if @scene is :playing { @scene = :paused }
+  if @scene is :playing | :crossing(_) { @scene = :paused }
 }
 
 pub fn App.set_room(edit self, has_room: Bool) {
   claim identical(@evening, old @evening)
+  claim if has_room { identical(@scene, old @scene) } else { @scene is :welcome | :paused }
 
   @has_room = has_room
   if not has_room { @pause() }

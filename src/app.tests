@@ -66,3 +66,11 @@ test "Backspace and x let every flap go, and leave the brake where it is" {
   state.press(each(:backspace, :char('x'), :char('X')))
   expect state.evening.row.stops() == stops_of("") and state.evening.row.brake == 7
 }
+
+test "Enter, Space and p each start the game or end a pause, and an arrow does neither" {
+  var state = App { evening: evening_with("sea"), scene: each(:welcome, :paused) }
+  state.press(:right)
+  expect state.scene is not :playing
+  state.press(each(:enter, :char(' '), :char('p'), :char('P')))
+  expect state.scene is :playing
+}

@@ -210,3 +210,29 @@ test "the first train is on time by the clock, however busy the keys are" with s
     expect screen(game).contains("The 18:05 leaves empty.")
   })
 }
+
+test "p, Esc and Ctrl-Z each hold the game until the player goes on" with scenarios {
+  scenarios.run(main, autostart: false, () => {
+    game = start_game("")
+    game.type_text(each("p", "\x1b", "\x1a"))
+    expect becomes_true(1s, () => screen(game).contains("Held at a signal"))
+    held = screen(game)
+    wait(1s)
+    expect screen(game) == held
+
+    letter = under_brake(game)
+    game.type_text("p")
+    expect becomes_true(1s, () => under_brake(game) != letter)
+  })
+}
+
+test "Ctrl-Z holds the game even while a train is crossing" with scenarios {
+  scenarios.run(main, autostart: false, () => {
+    game = catch_word("a")
+    game.type_text("\r")
+    expect becomes_true(1s, () => screen(game).contains("A is now departing"))
+    game.type_text("\x1a")
+    wait(3s)
+    expect screen(game).contains("Held at a signal") and screen(game).contains("Train 2 of 12")
+  })
+}
