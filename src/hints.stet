@@ -102,6 +102,26 @@ pub fn outlook(list: [Word], stops: Stops, so_far: Poem) -> Outlook {
   claim result.useful == useful_letters(list, stops)
   claim result.spelled == spelled_word(list, stops)
 
+  // A letter leads to a rhyme exactly when one of the words that make it useful would rhyme.
+  claim every column: Column, letter: Letter {
+    result.rhyming.has(column, letter) == any word in list {
+      has_letter(word.text, column, letter)
+        and agrees_with(word.text, stops)
+        and poem.rhymes_in(so_far.lines, word)
+    }
+  }
+
+  // The player is told that no word fits only if none does, and no suggestion is a dead end.
+  claim result.fit_count == list.count(word => agrees_with(word.text, stops))
+  claim every idea in result.rhymes {
+    agrees_with(idea, stops)
+      and any word in list { word.text == idea and poem.rhymes_in(so_far.lines, word) }
+  }
+
+  claim every idea in result.others {
+    agrees_with(idea, stops) and any word in list { word.text == idea }
+  }
+
   rhymes = list.filter(word => so_far.would_rhyme(word) and fits(word.text, stops))
   Outlook {
     useful: useful_letters(list, stops),

@@ -47,3 +47,14 @@ test "the words that still fit are counted, and the rhymes are set apart" {
   expect lit_letters(seen.useful) == "s|eop|ao|no|n|||"
   expect lit_letters(seen.rhyming) == "s|op|o|no|n|||"
 }
+
+test "each train suggests other words from a long list" {
+  list = words.built_in().words
+  var so_far = Poem(), suggested = Set<Text>()
+  for _ in 0..train_count {
+    suggested.extend(outlook(list, stops_of(""), so_far).others)
+    so_far.add("All stations to", none)
+  }
+
+  expect suggested.size == train_count * max_ideas
+}
