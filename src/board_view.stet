@@ -3,9 +3,11 @@ import extra/tui { Frame, Style }
 import ./app { Crossing, crossing_ticks }
 import ./evening { Evening }
 import ./font
+import ./hints
 import ./paint { amber, bold, cream, gray, green, ink, pink, red, slate }
+import ./poem
 import ./row { Column, Flap, Letter, next_letter }
-import ./words { Spelling }
+import ./words { Spelling, Word }
 
 const letters_ahead = 4
 const flap_width = 7
@@ -37,12 +39,41 @@ pub fn draw(edit frame: Frame, game: Evening) {
   }
 }
 
+// The word fits this letter, and every letter that's stopped.
+spec fn leads_to(word: Word, game: Evening, column: Column, letter: Letter) -> Bool {
+  hints.has_letter(word.text, column, letter) and hints.agrees_with(word.text, game.row.stops())
+}
+
+spec fn makes_word(game: Evening, column: Column, letter: Letter) -> Bool {
+  any word in game.list { leads_to(word, game, column, letter) }
+}
+
+spec fn makes_rhyme(game: Evening, column: Column, letter: Letter) -> Bool {
+  any word in game.list {
+    leads_to(word, game, column, letter) and poem.rhymes_in(game.poem.lines, word)
+  }
+}
+
 fn letter_style(game: Evening, column: Column, letter: Letter) -> Style {
+  // Pink leads to a rhyme, green to a word but no rhyme, and gray to nothing.
+  claim (result.color == pink) == makes_rhyme(game, column, letter)
+  claim (result.color == green)
+    == (makes_word(game, column, letter) and not makes_rhyme(game, column, letter))
+  claim (result.color == gray) == not makes_word(game, column, letter)
+
   if not game.outlook.useful.has(column, letter) { return unlit }
   bold(if game.outlook.rhyming.has(column, letter) { pink } else { green })
 }
 
 fn flap_style(game: Evening, column: Column, flap: Flap) -> Style {
+  // Only a stopped flap is filled in, with red if no word fits.
+  claim result.reverse == flap.is_stopped
+  claim if flap.is_stopped {
+    result.color == if makes_word(game, column, flap.letter) { amber } else { red }
+  } else {
+    result.color == letter_style(game, column, flap.letter).color
+  }
+
   if not flap.is_stopped {
     return Style { ..letter_style(game, column, flap.letter), background: slate }
   }
@@ -56,6 +87,8 @@ fn flap_style(game: Evening, column: Column, flap: Flap) -> Style {
 
 // A lit letter is also a capital, so that the game can be played without colors.
 fn small_letter(game: Evening, column: Column, letter: Letter) -> Char {
+  claim Int(result) == letter - 'a' + if makes_word(game, column, letter) { 'A' } else { 'a' }
+
   Char(if game.outlook.useful.has(column, letter) { letter.upper_ascii() } else { letter })
 }
 
