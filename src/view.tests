@@ -1,20 +1,9 @@
 import ./app { playing, run_for }
 import ./evening { catch_letters }
-import ./font
 import ./paint
-import ./row { Letter }
+import ./reading { flap_style, letter_on_flap }
 
 fn screen(state: App) -> Text { draw(state, (72, 24)).text() }
-
-// Reads the large letter on a flap, as a player would.
-fn letter_on_flap(text: Str, column: Int) -> Letter {
-  drawn = text.lines()[12..15].map(line => copy line.pad_end(72).char_list()[5 + 8 * column..][..5])
-  for letter in u8('a')..='z' {
-    if font.glyph(letter).map(line => line.char_list()) == drawn { return letter }
-  }
-
-  panic("flap {column} shows no letter")
-}
 
 test "each flap shows its letter, and no two letters look alike" {
   var state = playing("sea")
@@ -76,17 +65,6 @@ test "the screen suggests words, and lists a column's last few useful letters" {
 }
 
 type Step = left | right | brake | clear | send | pause | wait(u8) | miss_train
-
-// Reads from the screen whether a flap is lit, or caught.
-fn flap_style(frame: Frame, column: Int) -> tui.Style {
-  var left = 0
-  for run in frame.runs()[12] {
-    left += run.text.char_count()
-    if left > 5 + 8 * column { return run.style }
-  }
-
-  panic("flap {column} isn't drawn")
-}
 
 test "whatever is pressed, the lit flaps are those that a listed word fits" (steps: List<Step>) {
   // Most letters fit at first, so that random catches get somewhere.
