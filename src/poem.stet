@@ -14,6 +14,9 @@ pub type Poem { pub readonly lines: List<Line> = [] }
   // A line that's been written is never changed or lost.
   claim every method { (old @lines).is_prefix_of(@lines) }
 
+  // Every word scores something, so the best line has a word if any line does.
+  claim every line in @lines { (line.points > 0) == (line.word is not none) }
+
 pub fn Poem.new() -> Poem { Poem {} }
 
 pub fn Poem.score(self) -> Int { @lines.sum(line => line.points) }
@@ -58,7 +61,14 @@ pub fn departure_time(line: Size) -> Text {
   "{minutes / 60}:{(minutes % 60).zero_pad(2)}"
 }
 
+pub spec fn wording(line: Line) -> [u8] {
+  word = line.word else return line.opening.trim_suffix(",").bytes + "...".bytes
+  line.opening.bytes + [' '] + word.text.bytes
+}
+
 pub fn Line.text(self) -> Text {
+  claim result.bytes == wording(self)
+
   if @word is some(word) { "{@opening} {word.text}" } else { "{@opening.trim_suffix(",")}..." }
 }
 
@@ -69,12 +79,39 @@ pub fn Poem.title(self) -> Text? {
   "The {departure_time(best)} to {word.text[..1].upper_ascii()}{word.text[1..]}"
 }
 
+// Every line, once and in order, with a blank line before each verse of four.
+pub spec fn set_out(lines: [Line]) -> [u8] {
+  last = lines.last() else return []
+  earlier = lines[..lines.size - 1]
+  set_out(earlier) + (if earlier.size % 4 == 0 { ['\n'] } else { [] }) + wording(last) + ['\n']
+}
+
 // Returns the poem as it's saved, or none if it has no words.
 pub fn Poem.text(self) -> Text? {
+  claim (result is none) == every line in @lines { line.word is none }
+  claim if result is some(text) {
+    total = @score().with_noun("point", "points")
+    @title() is some(title)
+      and text.bytes == "{title}\n".bytes + set_out(@lines) + "\n({total})\n".bytes
+  }
+
   var text = "{try @title()}\n"
+  spec heading = text.bytes
+  spec var done = 0
   for verse in @lines.chunks(verse_size) {
+    invariant 0 <= done <= @lines.size and (done % 4 == 0 or done == @lines.size)
+    invariant _rest.remaining() == @lines[done..].chunks(verse_size).remaining()
+    invariant text.bytes == heading + set_out(@lines[..done])
+
     text.add("\n")
-    for line in verse { text.add("{line.text()}\n") }
+    for at, line in verse {
+      invariant text.bytes
+        == heading + set_out(@lines[..done + at]) + if at == 0 { ['\n'] } else { [] }
+
+      text.add("{line.text()}\n")
+    }
+
+    spec done += verse.size
   }
 
   text + "\n({@score().with_noun("point", "points")})\n"

@@ -43,6 +43,34 @@ test "the poem is set out in verses, and named after its best word" {
     """
 }
 
+test "a full evening has three verses, and every line counts toward its title and its total" {
+  expect poem_of("a be - sea moon - soon rain night light - platform").text() == """
+    The 23:46 to Platform
+
+    Change here for a
+    Change here for be
+    Change here for...
+    Change here for sea
+
+    Change here for moon
+    Change here for...
+    Change here for soon
+    Change here for rain
+
+    Change here for night
+    Change here for light
+    Change here for...
+    Change here for platform
+
+    (217 points)
+
+    """
+}
+
+test "of two best words, the earlier names the poem" {
+  expect poem_of("- moon rain").title() == "The 18:36 to Moon"
+}
+
 test "there's no poem without a word" { expect poem_of(each("", "- -")).text() is none }
 
 test "a wiped row trails off without its comma" {

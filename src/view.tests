@@ -47,6 +47,39 @@ test "a train carries the word away, and the evening ends with the poem" {
   expect screen(state).contains("The 18:05 to Moon") and screen(state).contains("(16 points)")
 }
 
+// The screen's lines, with single spaces between their words.
+fn plain_lines(state: App) -> List<Text> {
+  screen(state).lines().map(line => line.words().list().join(" "))
+}
+
+test "each verse is shown as it's written, and the closing screen has all three" {
+  list = "a be sea tea moon rain soon train night star light platform"
+  points = [1, 4, 9, 18, 16, 16, 32, 50, 25, 16, 50, 64]
+  times = "18:05 18:36 19:07 19:38 20:09 20:40 21:11 21:42 22:13 22:44 23:15 23:46".words().list()
+  var state = playing(list), verse = List<Text>(), closing: List<Text> = ["The 23:46 to Platform"]
+  for train, word in list.words().list() {
+    if train % 4 == 0 {
+      verse.clear()
+      closing.push("")
+    }
+
+    opening = copy state.evening.announcement()
+    heading = "POEMS NOW DEPARTING Train {train + 1} of 12 Score"
+    expect plain_lines(state)[..7].filter(line => line != "")
+      == ["{heading} {points[..train].sum()}"] + verse + ["{times[train]} {opening} ········"]
+
+    catch_letters(edit state.evening, word)
+    state.press(:enter)
+    verse.push("{times[train]} {opening} {word} +{points[train]}")
+    closing.push("{opening} {word}")
+    expect plain_lines(state)[..7].filter(line => line != "")
+      == ["{heading} {points[..train + 1].sum()}"] + verse
+    run_for(edit state, app.crossing_ticks + 1)
+  }
+
+  expect plain_lines(state)[2..20] == closing + ["", "(301 points)"]
+}
+
 test "a terminal of any size can be drawn on" {
   size = (each(0, 1, 71, 72, 300), each(0, 23, 24, 100))
   expect draw(playing("sea"), size).text().contains("Train 1") == (size.0 >= 72 and size.1 >= 24)
@@ -57,8 +90,7 @@ test "the screen suggests words, and lists a column's last few useful letters" {
   catch_letters(edit state.evening, "moon")
   state.evening.send()
   catch_letters(edit state.evening, "s")
-  lines = screen(state).lines().map(line => line.words().list().join(" "))
-  expect lines[16..20] == ["EO AO N", "2 words fit", "Rhymes: soon", "Ideas: sea"]
+  expect plain_lines(state)[16..20] == ["EO AO N", "2 words fit", "Rhymes: soon", "Ideas: sea"]
 
   catch_letters(edit state.evening, ".z")
   expect screen(state).contains("No word fits")
