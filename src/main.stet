@@ -78,6 +78,9 @@ fn play_on_screen(edit state: App, tick: Duration) -> u8 {
 
 // Adds the poem to the file, and prints it even if that fails.
 fn keep_poem(path: Path, text: Str) {
+  claim before io.append_lines(_, bytes, _, _) { bytes == text.bytes + ['\n'] }
+  claim succeeds == (io.append_lines returned _)
+
   io.append_lines(path, "{text}\n") catch e {
     Console.print(text)
     fail Failure { message: "can't save the poem, so it's only printed above: {e}" }
@@ -86,7 +89,23 @@ fn keep_poem(path: Path, text: Str) {
   Console.print("{text}\nSaved in {path.display()}")
 }
 
+fn end_evening(edit game: Evening, poems: Path) {
+  // A finished word that's still on the board goes into the poem, and then all of that is saved.
+  claim (game.train() > old game.train()) == (old game).has_word_to_send()
+  claim if succeeds and game.poem.text() is some(text) { keep_poem(text: text) returned _ }
+
+  game.send()
+  if game.poem.text() is some(text) { keep_poem(poems, text) }
+}
+
 fn main() -> u8 {
+  // However the game ends, the poem is kept, and only once.
+  claim after play_on_screen(_, _) returned _ { end_evening called }
+  claim io.append_lines.calls.size <= 1
+
+  // A poem that wasn't saved is never reported as a success.
+  claim if end_evening failed _ { result == 1 }
+
   options = cli.read<Options>("departing") catch e { return cli.report(e) }
   poems: Path = if options.poems is some(file) { file.path() } else { "poems.txt" }
   list = (if options.words is some(file) {
@@ -100,12 +119,7 @@ fn main() -> u8 {
   seed = options.seed else Random.bytes(8).load_le64(0)
   var state = App { evening: Evening(list.words, seed), skipped_words: list.skipped }
   exit_code = play_on_screen(edit state, options.pace.tick)
-
-  // However the game ended, the poem is kept, along with a finished word that's still on the board.
-  state.evening.send()
-  if state.evening.poem.text() is some(text) {
-    keep_poem(poems, text) catch e { return io.report(1, "departing: {e.message}") }
-  }
+  end_evening(edit state.evening, poems) catch e { return io.report(1, "departing: {e.message}") }
 
   exit_code
 }

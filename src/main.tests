@@ -113,11 +113,14 @@ test "however the player leaves, the poem is added after the earlier ones" with 
   scenarios.run(main, autostart: false, () => {
     write_file("poems.txt", "An earlier poem\n\n")
     game = catch_word("a")
-    match each(0..5) {
+    match each(0..8) {
       0 => game.type_text("\rq")
       1 => game.type_text("q")
       2 => game.type_text("\x03")
       3 => game.signal(:term)
+      4 => game.signal(:int)
+      5 => game.signal(:quit)
+      6 => game.close_input()
       else => game.signal(:hup)
     }
 
@@ -125,6 +128,46 @@ test "however the player leaves, the poem is added after the earlier ones" with 
     scenarios.power_loss()
     expect read_file("poems.txt")
       == "An earlier poem\n\nThe 18:05 to A\n\nAll stations to a\n\n(1 point)\n\n"
+  })
+}
+
+test "a whole evening is saved and printed, line for line as it was played" with scenarios {
+  set_time_limit(120s)
+  scenarios.run(main, autostart: false, () => {
+    // Whichever letter is caught is a word, and none rhymes with another.
+    write_file("list", "a b c d e f g h i j k l m n o p q r s t u v w x y z")
+    game = start_game("--words list")
+    var verses = "", title = ""
+    for train in 0..12 {
+      game.type_text(" ")
+      wait(100ms)
+      letter = under_brake(game)
+      (opening, _) = screen(game).lines()[2 + train % 4].trim()["18:05  ".size..].cut_last(' ')
+      if train == 0 { title = "The 18:05 to {Char(letter.upper_ascii())}" }
+      if train % 4 == 0 { verses.add("\n") }
+      verses.add("{opening} {Char(letter)}\n")
+      game.type_text("\r")
+      wait(2s)
+    }
+
+    expect screen(game).contains("All change, please.")
+    game.type_text("q")
+    expect game.wait_for_exit(1s) == 0
+    whole = "{title}\n{verses}\n(12 points)\n\n"
+    expect read_file("poems.txt") == whole
+    expect game.terminal_output().replace("\r", "").ends_with("{whole}Saved in poems.txt\n")
+  })
+}
+
+test "an earlier poem that doesn't end its last line is kept apart from the new one"
+    with scenarios {
+  scenarios.run(main, autostart: false, () => {
+    write_file("poems.txt", "An earlier poem")
+    game = catch_word("a")
+    game.type_text("q")
+    expect game.wait_for_exit(1s) == 0
+    expect read_file("poems.txt")
+      == "An earlier poem\nThe 18:05 to A\n\nAll stations to a\n\n(1 point)\n\n"
   })
 }
 
