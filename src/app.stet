@@ -29,6 +29,9 @@ spec fn App.is_in_play(self) -> Bool { @scene is :playing and @has_room }
 pub fn App.press(edit self, key: Key) {
   claim row.moves_in_order(old @evening.row, @evening.row)
 
+  // Only time turns a flap.
+  claim row.has_same_letters(old @evening.row, @evening.row)
+
   // Space stops the flap that's under the brake, on the letter that it's showing.
   claim if (old self).is_in_play() and key == :char(' ') {
     row.is_brake_pulled(old @evening.row, @evening.row)

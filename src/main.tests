@@ -279,3 +279,27 @@ test "Ctrl-Z holds the game even while a train is crossing" with scenarios {
     expect screen(game).contains("Held at a signal") and screen(game).contains("Train 2 of 12")
   })
 }
+
+test "after a stall the flaps carry on where they were, and don't rush to catch up" with scenarios {
+  scenarios.run(main, autostart: false, () => {
+    game = start_game("")
+    letter = under_brake(game)
+    game.signal(:stop)
+    wait(60s)
+    game.signal(:cont)
+    wait(100ms)
+    expect under_brake(game) == letter
+    expect becomes_true(500ms, () => under_brake(game) == row.next_letter(letter))
+  })
+}
+
+test "the terminal's arrow keys and Backspace work, even when they arrive together" with scenarios {
+  scenarios.run(main, autostart: false, () => {
+    game = start_game("")
+    game.type_text("\x1b[C\x1b[C\x1b[C\x1b[D ")
+    wait(100ms)
+    expect screen(game).contains(" ··{Char(under_brake(game).upper_ascii())}·····")
+    game.type_text("\x7f")
+    expect becomes_true(1s, () => screen(game).contains(" ········"))
+  })
+}

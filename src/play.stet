@@ -7,6 +7,7 @@ import screen_io { ScreenIo }
 import tasks
 import extra/tui { Display, InputParser }
 import ./app { App }
+import ./row
 import ./view
 
 const read_size = 4096
@@ -46,6 +47,17 @@ pub fn run(edit state: App, tick: Duration) -> Ending {
 }
 
 fn run_rounds(edit state: App, edit display: Display, tick: Duration) -> Ending {
+  // A key acts on the very state that was last drawn.
+  claim before App.press(pressed, _) {
+    last view.draw(drawn, _) returned _ and identical(drawn, pressed)
+  }
+
+  // A flap turns only from a letter that was drawn, so none goes by unseen.
+  claim before App.tick(turning) {
+    last view.draw(drawn, _) returned _
+      and row.has_same_letters(drawn.evening.row, turning.evening.row)
+  }
+
   var keyboard = Keyboard { last_input: Clock.monotonic() }, next_tick = Clock.monotonic() + tick
   while not tasks.is_canceled() {
     size = ScreenIo.size()

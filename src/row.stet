@@ -39,6 +39,10 @@ pub spec fn moves_in_order(before: Row, after: Row) -> Bool {
   }
 }
 
+pub spec fn has_same_letters(before: Row, after: Row) -> Bool {
+  every column in 0..width { after.flaps[column].letter == before.flaps[column].letter }
+}
+
 pub fn Row.new(letters: [Letter; width], periods: [Period; width]) -> Row {
   var flaps = [Flap { letter: 'a', period: 1 }; width]
   for column, letter in letters { flaps[column] = Flap { letter, period: periods[column] } }
