@@ -280,16 +280,28 @@ test "Ctrl-Z holds the game even while a train is crossing" with scenarios {
   })
 }
 
+// Waits for the flap under the brake to turn. `becomes_true` looks so seldom that it could miss
+// one.
+fn next_under_brake(game: HostProcess) -> u8 {
+  letter = under_brake(game)
+  for _ in 0..25 {
+    wait(20ms)
+    if under_brake(game) != letter { return under_brake(game) }
+  }
+
+  panic("the flap didn't turn")
+}
+
 test "after a stall the flaps carry on where they were, and don't rush to catch up" with scenarios {
   scenarios.run(main, autostart: false, () => {
     game = start_game("")
-    letter = under_brake(game)
+    letter = next_under_brake(game)
     game.signal(:stop)
     wait(60s)
     game.signal(:cont)
     wait(100ms)
     expect under_brake(game) == letter
-    expect becomes_true(500ms, () => under_brake(game) == row.next_letter(letter))
+    expect next_under_brake(game) == row.next_letter(letter)
   })
 }
 
