@@ -1,7 +1,7 @@
 import ./app { playing, run_for }
 import ./evening { catch_letters }
 import ./paint
-import ./reading { flap_style, letter_on_flap }
+import ./reading { cells, flap_style, letter_on_flap }
 
 fn screen(state: App) -> Text { draw(state, (72, 24)).text() }
 
@@ -94,6 +94,63 @@ test "the screen suggests words, and lists a column's last few useful letters" {
 
   catch_letters(edit state.evening, ".z")
   expect screen(state).contains("No word fits")
+}
+
+test "rhymes are suggested in pink, and only a rhyme is announced as one" {
+  var state = playing("moon soon sea")
+  catch_letters(edit state.evening, "moon")
+  state.evening.send()
+  runs = draw(state, (72, 24)).runs()
+  expect runs[18].any(run => run.text == "soon" and run.style.color == paint.pink)
+  expect runs[19].any(
+    run => run.text.words().list().sorted() == ["moon", "sea"] and run.style.color == paint.cream
+  )
+
+  catch_letters(edit state.evening, "sea")
+  expect plain_lines(state)[17] == "SEA! Enter sends it for 9."
+}
+
+test "the train creeps up to the signal, which turns red for its last seven seconds" {
+  (ticks, nose, signal) = each(
+    (0, 3, paint.green),
+    (900, 34, paint.green),
+    (1520, 55, paint.green),
+    (1521, 55, paint.red),
+    (1799, 64, paint.red),
+  )
+  var state = playing("sea")
+  run_for(edit state, ticks)
+  grid = cells(draw(state, (72, 24)))
+  expect grid[22][nose].symbol == '◣'
+  expect grid[21][66].symbol == '●' and grid[21][66].style.color == signal
+}
+
+test "a train wipes an unfinished row as it passes, and an evening of those has no poem" {
+  var state = playing("sea")
+  catch_letters(edit state.evening, "s......z")
+  run_for(edit state, state.evening.ticks_left() + app.crossing_ticks / 2)
+  frame = draw(state, (72, 24))
+  expect not flap_style(frame, 0).reverse and flap_style(frame, 7).reverse
+  expect plain_lines(state)[2] == "18:05 Through the window... wiped"
+  expect plain_lines(state)[17] == "The 18:05 leaves empty."
+
+  run_for(edit state, 20_000)
+  expect screen(state).contains("The last train has gone, and not a word was caught.")
+}
+
+test "the screen explains the colors and the keys" {
+  var state = App { ..playing("sea"), scene: :welcome }
+  expect screen(state).contains("Green capitals can still make a word.")
+  expect screen(state).contains("Pink capitals lead to a rhyme.")
+  state.press(:enter)
+  expect screen(state)
+    .ends_with("←→ move  Space catch/let go  Enter send  x clear  p pause  q quit")
+}
+
+test "a larger terminal shows the same board in its middle" {
+  state = playing("sea")
+  middle = cells(draw(state, (100, 40)))[8..32].map(line => copy line[14..86])
+  expect middle == cells(draw(state, (72, 24)))
 }
 
 type Step = left | right | brake | clear | send | pause | wait(u8) | miss_train
