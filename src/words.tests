@@ -31,13 +31,59 @@ test "spelling finds the usual rhymes" {
 }
 
 test "spelling isn't fooled by a weak ending" {
-  (first, second) = each(("rose", "time"), ("walked", "red"), ("morning", "sing"), ("hmm", "shh"))
+  (first, second) = each(
+    ("rose", "time"),
+    ("walked", "red"),
+    ("morning", "sing"),
+    ("hmm", "shh"),
+    ("garden", "ten"),
+    ("river", "her"),
+    ("rivers", "hers"),
+    ("roses", "yes"),
+    ("station", "onion"),
+    ("city", "sky"),
+  )
   expect sound_from_spelling(first) != sound_from_spelling(second)
 }
 
 test "any text can be read, and no word is listed twice" (source: Text) {
   words = parse(source + " " + source).words
   expect words.all(word => words.count(other => other.text == word.text) == 1)
+}
+
+table Entry | spelled: Str | word: Str? | guess: Str {
+  moon      | "moon"       | "moon"     | "oon"
+  capitals  | "MOON"       | "moon"     | "oon"
+  june      | "June"       | "june"     | "une"
+  longest   | "platform"   | "platform" | "orm"
+  too_long  | "platforms"  | none       | ""
+  accented  | "café"       | none       | ""
+}
+
+data ListLine { is_named: Bool, entries: List<Entry>, has_comment: Bool }
+
+test "a list has just the words that were written, each with its first sound" (
+  lines: List<ListLine>,
+) {
+  var source = "", sounds = Map<Text, Text>(), skipped = 0
+  for number, line in lines {
+    if line.is_named { source.add("Sound{number} :") }
+    for entry in line.entries {
+      source.add(" {entry.spelled}")
+      if entry.word is some(word) {
+        if not sounds.has(word) {
+          sounds[word] = if line.is_named { "sound{number}" } else { entry.guess }
+        }
+      } else {
+        skipped += 1
+      }
+    }
+
+    source.add(if line.has_comment { "# note: noon\r\n" } else { "\n" })
+  }
+
+  expect entries(source) == sounds.map((word, sound) => "{word}/{sound}").join(" ")
+  expect parse(source).skipped == skipped
 }
 
 test "every built-in word is playable" {
