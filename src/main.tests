@@ -315,3 +315,36 @@ test "the terminal's arrow keys and Backspace work, even when they arrive togeth
     expect becomes_true(1s, () => screen(game).contains(" ········"))
   })
 }
+
+test "the whole screen is painted again after Ctrl-L, or a stop from outside" with scenarios {
+  scenarios.run(main, autostart: false, () => {
+    game = start_game("")
+    shown = game.terminal_output().size
+    if each(true, false) {
+      game.type_text("\x0c")
+    } else {
+      game.signal(:stop)
+      wait(1s)
+      game.signal(:cont)
+    }
+
+    expect becomes_true(1s, () => game.terminal_output()[shown..].contains("POEMS NOW DEPARTING"))
+  })
+}
+
+test "Ctrl-Z and q both give the shell its screen back" with scenarios {
+  scenarios.run(main, autostart: false, () => {
+    leave_alternate_screen = "\x1b[?1049l"
+    game = start_game("")
+    expect not game.terminal_output().contains(leave_alternate_screen)
+    game.type_text(each("\x1a", "q"))
+    expect becomes_true(1s, () => game.terminal_output().contains(leave_alternate_screen))
+  })
+}
+
+test "each evening without a seed is a new one" with scenarios {
+  scenarios.run(main, autostart: false, () => {
+    ideas = List.filled_by(2, _ => copy screen(start_game("")).lines()[19])
+    expect ideas[0].contains("Ideas:") and ideas[0] != ideas[1]
+  })
+}
