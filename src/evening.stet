@@ -116,9 +116,11 @@ pub spec fn keeps_time(before: Evening, after: Evening) -> Bool {
     and after.row.brake == before.row.brake
 }
 
-// The next train starts with all of its time, every flap free and the brake in the first column.
+// The row has gone into the poem just as it stood. The next train starts with all of its time,
+// every flap free and the brake in the first column.
 pub spec fn has_departed(before: Evening, after: Evening) -> Bool {
   after.train() == before.train() + 1
+    and writes_fairly(before.list, before.row.stops(), before.poem, after.poem)
     and after.ticks_waited == 0
     and after.row.brake == 0
     and every flap in after.row.flaps { not flap.is_stopped }

@@ -91,7 +91,12 @@ fn keep_poem(path: Path, text: Str) {
 
 fn end_evening(edit game: Evening, poems: Path) {
   // A finished word that's still on the board goes into the poem, and then all of that is saved.
-  claim (game.train() > old game.train()) == (old game).has_word_to_send()
+  claim if (old game).has_word_to_send() {
+    evening.has_departed(old game, game)
+  } else {
+    identical(game.poem, old game.poem)
+  }
+
   claim if succeeds and game.poem.text() is some(text) { keep_poem(text: text) returned _ }
 
   game.send()
