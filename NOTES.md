@@ -5,6 +5,7 @@
 - It doesn't say what a bad catch costs. Here a flap can be let go again, so it only costs time.
 - A supplied list has no pronunciations, so its rhymes are guessed from spelling, unless it names them.
 - "The one shown on that tick" is taken to mean the last frame that the program sent. It makes no allowance for a slow connection.
+- "Suspended" below is taken to mean by Ctrl-Z. No time passes while another program has stopped the game either, but then it carries on without waiting for a key.
 
 ## Rules that must always hold
 1. A flap only ever moves on to the next letter, from A to Z and round again. It never skips or goes back.
@@ -18,7 +19,7 @@
 - A catch that fits no word is still made, and turns the stopped flaps red.
 - The first train takes 45 seconds at the `local` pace, and each one after it takes 1.5 seconds less. No time passes while a train crosses the board.
 - Each train deals the eight speeds out afresh. The flaps keep their letters, and the brake goes back to the first column.
-- The game pauses when it's suspended, or when the terminal is too small.
+- The game pauses when it's suspended, or when the terminal is too small, even while a train is crossing.
 - A wiped row leaves its announcement trailing off in "...". A poem is named after its best word, and one with no words isn't saved.
 - A finished word that's on the board when the player leaves goes into the poem.
 - A list is read without regard to case, and a repeated word keeps its first rhyme.

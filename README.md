@@ -21,6 +21,7 @@ It needs a terminal of at least 72 by 24.
 | Enter | sends a finished word without waiting for the train |
 | x or Backspace | lets every flap go |
 | p or Esc | pauses |
+| Ctrl-Z | pauses, and goes to the shell |
 | q | leaves, and saves the poem |
 
 A word starts in the first column, and you can catch its letters in any order. The next four letters fall toward each flap. A green capital can still make a word, and a pink one can make a rhyme.
@@ -36,14 +37,19 @@ When you leave, the poem is printed, and added to poems.txt or the file that `--
 Words are separated by spaces or lines, and `#` begins a comment. Those of 1 to 8 letters from A to Z are used, and the welcome screen counts the rest. Words rhyme if they have the same name before a colon. Without one, a word's name is guessed from its spelling, as `oon` is for "spoon". The 2,516 built-in words all have their rhymes named, in src/words.txt.
 
 ## What's proved
-- No key or tick makes a flap skip a letter or go back.
-- During play, Space stops or frees just the flap under the brake, and changes no letter. Moving, pausing and waiting never free it, until a train takes the row.
-- A letter counts as useful exactly when some listed word fits it and every letter that's stopped, and that's never out of date.
-- A row that departs has a word in the poem exactly when its stopped letters spell a listed one. That word scores as described above, given which words rhyme, and any other row scores nothing.
-- The only way that the program changes a file is by adding to its end.
-- No bad index or arithmetic in the game's own code can crash it, short of a counter running out.
+Each of these says where its proof stops.
 
-## What's only tested
-- That the screen shows the right letters and lights, and that a key acts on the last frame that was drawn.
-- Reading a list, deciding which words rhyme, the pink letters, the suggestions, the speeds and the timetable.
-- Setting out and totaling the poem, and saving it after q, Ctrl-C, SIGTERM or a hangup. It's saved only as you leave, so SIGKILL or a power cut loses that evening's.
+- **The flaps.** No key or tick makes a flap skip a letter or go back, and no key turns one. A flap turns only from a letter that has been drawn. How fast each one spins is only tested.
+- **The keys.** During play, left and right move the brake one column their way, Space stops or frees just the flap under it, x and Backspace free them all, Enter sends a finished word, and p and Esc pause. Moving, pausing and waiting never free a flap, until a train takes the row. A key acts on the very state that was last drawn. Reading keys from the terminal, and getting each frame to it, are only tested.
+- **The lights.** A letter is given a light and a capital exactly when some listed word fits it and every letter that's stopped, and that's never out of date. It's pink if such a word would rhyme, and otherwise green. A stopped flap is red exactly when no word fits. The count of words that fit is right, and any suggestion is a listed word that fits. That each letter, its color and the brake are drawn in the right place is only tested.
+- **The score.** A row that departs has a word in the poem exactly when its stopped letters spell a listed one. That word scores as described above, and any other row scores nothing. Which words rhyme is only tested.
+- **The trains.** The first comes after 1,800 ticks of play, and each later one takes 60 fewer. No tick counts on the welcome screen, in a pause or while a train crosses. That a `local` tick lasts 25 ms, which makes those 45 and 1.5 seconds, is only tested.
+- **The poem.** If it has a word, its text has every line, once and in order, in verses of four. When the game ends, a finished word on the board is added, and that whole text is saved once, or else the exit code is 1. The title, the total, which file it goes to and the closing screen are only tested.
+- **Earlier poems.** The only way that the program changes a file is by Stet's call for adding to its end. A full disk, and two players who save at once, are only tested.
+- **Crashes.** No bad index or arithmetic in the game's own code can crash it, short of a counter running out. One thing is checked at run time instead: that a crossing train has a line to show.
+
+## What else is only tested
+- Reading a list and the command line.
+- That Ctrl-Z or too small a terminal pauses the game, and that it doesn't rush after a stall.
+- The rest of the screen: the large letters, the verse, the help and the coming train.
+- That Ctrl-C, SIGINT, SIGTERM, SIGQUIT and a hangup end the game, and so save the poem. It's saved only as you leave, so SIGKILL or a power cut loses that evening's.
