@@ -131,6 +131,21 @@ test "however the player leaves, the poem is added after the earlier ones" with 
   })
 }
 
+const poem_of_a = "The 18:05 to A\n\nAll stations to a\n\n(1 point)\n\n"
+
+test "pressing Ctrl-C again while the poem is being saved doesn't lose it" with scenarios {
+  scenarios.run(main, autostart: false, () => {
+    game = catch_word("a")
+    turn = io.lock("poems.txt")  // The save has to wait for this.
+    game.type_text("\x03")
+    wait(300ms)
+    game.signal(:int)  // This is Ctrl-C on a terminal that has left raw mode.
+    wait(300ms)
+    _ = take turn
+    expect game.wait_for_exit(1s) == 130 and read_file("poems.txt") == poem_of_a
+  })
+}
+
 test "a whole evening is saved and printed, line for line as it was played" with scenarios {
   set_time_limit(120s)
   scenarios.run(main, autostart: false, () => {

@@ -2,18 +2,9 @@
 // a million, and checks that the poem is saved.
 import exec
 import io
-import net
-import settings
 import tasks
 import extra/tui
-
-// Plays the program's output on `screen`, which is a terminal emulator, until that shows `text`.
-fn wait_for(terminal: net.Conn, edit screen: tui.Pane, text: Str) {
-  while not screen.frame(0).text().contains(text) {
-    output = tasks.limit_waits(10s, () => terminal.next()) catch _ { none }
-    _ = screen.push(output else panic("it didn't show {text}, but {screen.frame(0).text()}"))
-  }
-}
+import ./player { wait_for }
 
 // Counts from a to z, then from aa, and so on. So whichever letter is caught first is a word.
 fn huge_list() -> Text {
@@ -33,16 +24,7 @@ fn huge_list() -> Text {
 
 fn main() {
   io.save("list.txt", huge_list())
-  program = settings.text("PROGRAM") else panic("PROGRAM isn't set")
-  options = exec.Start {
-    input: :terminal,
-    output: :terminal,
-    rows: 24,
-    columns: 80,
-    input_permit: exec.any_input(),
-  }
-
-  :started(child) = exec.start("{program} --words list.txt", options) else panic("it didn't start")
+  child = player.start()
   terminal = Exec.stream(child, :input) else panic("it has no terminal")
   var screen = tui.Pane.new(80, 24, 0)
   wait_for(terminal, edit screen, "1,000,000 words")
