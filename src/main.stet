@@ -108,6 +108,9 @@ fn main() -> u8 {
   claim after play_on_screen(_, _) returned _ { end_evening called }
   claim io.append_lines.calls.size <= 1
 
+  // Giving the screen back can block for good, and after that a signal kills the program outright.
+  claim before io.append_lines(_, _, _, _) { terminal.full_screen never returned _ }
+
   // A poem that wasn't saved is never reported as a success.
   claim if end_evening failed _ { result == 1 }
 

@@ -146,6 +146,24 @@ test "pressing Ctrl-C again while the poem is being saved doesn't lose it" with 
   })
 }
 
+test "no signal that comes during the save can lose the poem" with scenarios {
+  scenarios.run(main, autostart: false, () => {
+    game = catch_word("a")
+    turn = io.lock("poems.txt")
+    match each(0..3) {
+      0 => game.type_text("q")
+      1 => game.type_text("\x03")
+      else => game.signal(:hup)
+    }
+
+    wait(100ms)
+    game.signal(each(:int, :term, :quit, :hup))
+    wait(300ms)
+    _ = take turn
+    expect game.wait_for_exit(1s) is not none and read_file("poems.txt") == poem_of_a
+  })
+}
+
 test "a whole evening is saved and printed, line for line as it was played" with scenarios {
   set_time_limit(120s)
   scenarios.run(main, autostart: false, () => {
