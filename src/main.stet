@@ -6,6 +6,7 @@ must only panic explicitly
 import cli
 import io
 import screen_io { ScreenIo }
+import tasks
 import terminal
 import ./app { App }
 import ./evening { Evening }
@@ -60,33 +61,12 @@ fn read_words(path: Path, poems: Path) -> WordList {
   list
 }
 
-// Returns the exit code.
-fn play_on_screen(edit state: App, tick: Duration) -> u8 {
-  (ending, received) = terminal.full_screen(time_to_stop, screen => with ScreenIo = screen.io() {
-    play.run(edit state, tick)
-  }) catch e {
-    return io.report(1, "departing: can't use the terminal: {e}")
-  }
-
-  // If a signal stopped the program, it exits by that signal once main has returned.
-  if received is some(signal) { Signals.exit_with_signal(signal) }
-  match ending {
-    :quit => 0
-    :interrupted => 130  // as a shell reports Ctrl-C
-  }
-}
-
-// Adds the poem to the file, and prints it even if that fails.
-fn keep_poem(path: Path, text: Str) {
+fn save_poem(path: Path, text: Str) {
   claim before io.append_lines(_, bytes, _, _) { bytes == text.bytes + ['\n'] }
   claim succeeds == (io.append_lines returned _)
 
-  io.append_lines(path, "{text}\n") catch e {
-    Console.print(text)
-    fail Failure { message: "can't save the poem, so it's only printed above: {e}" }
-  }
-
-  Console.print("{text}\nSaved in {path.display()}")
+  // If a signal ended the game, it has also canceled this task.
+  tasks.uncanceled(forever, () => io.append_lines(path, "{text}\n"))
 }
 
 fn end_evening(edit game: Evening, poems: Path) {
@@ -97,15 +77,38 @@ fn end_evening(edit game: Evening, poems: Path) {
     identical(game.poem, old game.poem)
   }
 
-  claim if succeeds and game.poem.text() is some(text) { keep_poem(text: text) returned _ }
+  claim if succeeds and game.poem.text() is some(text) { save_poem(text: text) returned _ }
 
   game.send()
-  if game.poem.text() is some(text) { keep_poem(poems, text) }
+  if game.poem.text() is some(text) { save_poem(poems, text) }
+}
+
+// Plays the evening, and then saves and prints its poem. Returns the exit code.
+fn play_on_screen(edit state: App, tick: Duration, poems: Path) -> u8 {
+  var save_error: io.Error? = none
+  (exit_code, received) = terminal.full_screen(time_to_stop, screen => {
+    ending = with ScreenIo = screen.io() { play.run(edit state, tick) }
+    end_evening(edit state.evening, poems) catch e { save_error = e }
+    ending.exit_code
+  }) catch e {
+    (io.report(1, "departing: can't use the terminal: {e}"), none)
+  }
+
+  // If a signal stopped the program, it exits by that signal once main has returned.
+  if received is some(signal) { Signals.exit_with_signal(signal) }
+  text = state.evening.poem.text()
+  if text is some(poem) { Console.print(poem) }
+  if save_error is some(e) {
+    return io.report(1, "departing: can't save the poem, so it's only printed above: {e}")
+  }
+
+  if text is not none { Console.print("Saved in {poems.display()}") }
+  exit_code
 }
 
 fn main() -> u8 {
   // However the game ends, the poem is kept, and only once.
-  claim after play_on_screen(_, _) returned _ { end_evening called }
+  claim after play.run(_, _) returned _ { end_evening called }
   claim io.append_lines.calls.size <= 1
 
   // Giving the screen back can block for good, and after that a signal kills the program outright.
@@ -126,8 +129,5 @@ fn main() -> u8 {
 
   seed = options.seed else Random.bytes(8).load_le64(0)
   var state = App { evening: Evening(list.words, seed), skipped_words: list.skipped }
-  exit_code = play_on_screen(edit state, options.pace.tick)
-  end_evening(edit state.evening, poems) catch e { return io.report(1, "departing: {e.message}") }
-
-  exit_code
+  play_on_screen(edit state, options.pace.tick, poems)
 }

@@ -372,6 +372,13 @@ test "Ctrl-Z and q both give the shell its screen back" with scenarios {
     expect not game.terminal_output().contains(leave_alternate_screen)
     game.type_text(each("\x1a", "q"))
     expect becomes_true(1s, () => game.terminal_output().contains(leave_alternate_screen))
+
+    // The cursor is showing again, and pastes are no longer bracketed.
+    output = game.terminal_output()
+    (before_leaving, _) = output.cut_text(leave_alternate_screen)
+    for (undone, done) in [("\x1b[?25h", "\x1b[?25l"), ("\x1b[?2004l", "\x1b[?2004h")] {
+      expect before_leaving.split_text(done).last()?.contains(undone) == true
+    }
   })
 }
 

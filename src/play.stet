@@ -3,6 +3,7 @@
 // Each round paints a frame, handles a key that's pressed while it shows, and only then turns
 // the flaps. So a key acts on the letters that were on the screen. That's why this doesn't use
 // extra/term_ui, which fires a timer that's due before it handles the keys that are waiting.
+import io
 import screen_io { ScreenIo }
 import tasks
 import extra/tui { Display, InputParser }
@@ -15,7 +16,10 @@ const read_size = 4096
 // Keys get this long even when a tick is overdue, so that a slow terminal can't shut them out.
 const min_wait = 5ms
 
-pub type Ending = quit | interrupted
+pub table Ending | exit_code: u8 {
+  quit           | 0
+  interrupted    | 130  // as a shell reports Ctrl-C
+}
 
 type Keyboard { parser: InputParser = InputParser(read_size), last_input: MonotonicTime }
 
@@ -39,14 +43,9 @@ fn Keyboard.next(edit self) -> Input {
   if @parser.next_without_alt() is some(event) { :event(event) } else { :nothing }
 }
 
+// It writes nothing as it ends, since a frozen terminal would keep the poem from being saved.
+// `terminal.full_screen` turns the display's modes off afterward.
 pub fn run(edit state: App, tick: Duration) -> Ending {
-  var display = Display(tui.Modes { palette: ScreenIo.palette() })
-  ending = run_rounds(edit state, edit display, tick)
-  ScreenIo.write(display.restore())
-  ending
-}
-
-fn run_rounds(edit state: App, edit display: Display, tick: Duration) -> Ending {
   // A key acts on the very state that was last drawn.
   claim before App.press(pressed, _) {
     last view.draw(drawn, _) returned _ and identical(drawn, pressed)
@@ -58,11 +57,14 @@ fn run_rounds(edit state: App, edit display: Display, tick: Duration) -> Ending 
       and row.has_same_letters(drawn.evening.row, turning.evening.row)
   }
 
+  var display = Display(tui.Modes { palette: ScreenIo.palette() })
   var keyboard = Keyboard { last_input: Clock.monotonic() }, next_tick = Clock.monotonic() + tick
   while not tasks.is_canceled() {
     size = ScreenIo.size()
     state.set_room(view.has_room(size))
-    :done = ScreenIo.draw(display.draw(view.draw(state, size))) else return :interrupted
+
+    // Unlike `ScreenIo.draw`, this gives up on a frozen terminal once a signal has come.
+    io.write_stdout(display.draw(view.draw(state, size))) catch _ { return :interrupted }
     wait = max(next_tick - Clock.monotonic(), min_wait)
     input = tasks.limit_waits(wait, () => {
       tasks.cancel_when_with(
