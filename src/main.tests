@@ -230,6 +230,17 @@ test "a poem that can't be saved is printed, and the earlier ones are unharmed" 
   })
 }
 
+test "the poem is printed if another program won't let go of its file" with scenarios {
+  scenarios.run(main, autostart: false, () => {
+    game = catch_word("a")
+    _turn = io.lock("poems.txt")
+    if each(true, false) { game.type_text("q") } else { game.signal(:term) }
+    expect game.wait_for_exit(30s) is not none
+    expect game.terminal_output().contains("All stations to a")
+    expect game.terminal_output().contains("can't save the poem")
+  })
+}
+
 test "an evening with no words saves nothing" with scenarios {
   scenarios.run(main, autostart: false, () => {
     game = start_game("")
