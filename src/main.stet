@@ -114,6 +114,9 @@ fn main() -> u8 {
   // Giving the screen back can block for good, and after that a signal kills the program outright.
   claim before io.append_lines(_, _, _, _) { terminal.full_screen never returned _ }
 
+  // Waiting for the file leaves time to print the poem, even after a signal.
+  claim before io.append_lines(_, _, _, wait) { wait <= time_to_stop / 2 }
+
   // A poem that wasn't saved is never reported as a success.
   claim if end_evening failed _ { result == 1 }
 
