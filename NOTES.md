@@ -25,3 +25,4 @@
 - A list is read without regard to case, and a repeated word keeps its first rhyme.
 - A list that can't be read, has no playable word or is also the file of poems is refused, with exit code 2.
 - If the poem can't be saved, it's still printed, and the exit code is 1.
+- A save waits 5 seconds for another program that has locked the file, and then counts as failed.

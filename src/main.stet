@@ -35,7 +35,10 @@ table Pace | tick: Duration {
 type Failure { message: LogLine }
 
 // How long the program has to finish after a signal such as SIGTERM.
-const time_to_stop = 5s
+const time_to_stop = 10s
+
+// How long a save waits for another program that has locked the file of poems.
+const lock_wait = 5s
 
 // No file is ever changed except by adding to its end, so an earlier poem can't be overwritten.
 claim never uses files except [files.read, io.append_lines]
@@ -66,7 +69,7 @@ fn save_poem(path: Path, text: Str) {
   claim succeeds == (io.append_lines returned _)
 
   // If a signal ended the game, it has also canceled this task.
-  tasks.uncanceled(forever, () => io.append_lines(path, "{text}\n"))
+  tasks.uncanceled(forever, () => io.append_lines(path, "{text}\n", wait: lock_wait))
 }
 
 fn end_evening(edit game: Evening, poems: Path) {
