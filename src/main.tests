@@ -230,6 +230,15 @@ test "a poem that can't be saved is printed, and the earlier ones are unharmed" 
   })
 }
 
+test "a failed save exits with 1 even if a signal ended the game" with scenarios {
+  scenarios.run(main, autostart: false, () => {
+    game = catch_word("a", "--poems missing/book")
+    game.signal(each(:term, :int, :quit, :hup))
+    expect game.wait_for_exit(5s) == 1
+    expect game.terminal_output().contains("All stations to a")
+  })
+}
+
 test "the poem is printed if another program won't let go of its file" with scenarios {
   scenarios.run(main, autostart: false, () => {
     game = catch_word("a")
