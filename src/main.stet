@@ -120,8 +120,8 @@ fn main() -> u8 {
   // Waiting for the file leaves time to print the poem, even after a signal.
   claim before io.append_lines(_, _, _, wait) { wait <= time_to_stop / 2 }
 
-  // A poem that wasn't saved is never reported as a success.
-  claim if end_evening failed _ { result == 1 }
+  // A poem that wasn't saved always gives exit code 1, which exiting by a signal would hide.
+  claim if end_evening failed _ { result == 1 and Signals.exit_with_signal never called }
 
   options = cli.read<Options>("departing") catch e { return cli.report(e) }
   poems: Path = if options.poems is some(file) { file.path() } else { "poems.txt" }
