@@ -98,7 +98,7 @@ fn play_on_screen(edit state: App, tick: Duration, poems: Path) -> u8 {
   }
 
   // If a signal stopped the program, it exits by that signal once main has returned.
-  if received is some(signal) { Signals.exit_with_signal(signal) }
+  if save_error is none and received is some(signal) { Signals.exit_with_signal(signal) }
   text = state.evening.poem.text()
   if text is some(poem) { Console.print(poem) }
   if save_error is some(e) {
