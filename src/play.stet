@@ -57,6 +57,9 @@ pub fn run(edit state: App, tick: Duration) -> Ending {
       and row.has_same_letters(drawn.evening.row, turning.evening.row)
   }
 
+  // No flap turns while a key is waiting, since that key was aimed at the letters before the turn.
+  claim before App.tick(_) { last Keyboard.next returned :nothing }
+
   var display = Display(tui.Modes { palette: ScreenIo.palette() })
   var keyboard = Keyboard { last_input: Clock.monotonic() }, next_tick = Clock.monotonic() + tick
   while not tasks.is_canceled() {
