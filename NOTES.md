@@ -18,6 +18,7 @@
 - A row spells a word only if no flap beyond that word is stopped.
 - A catch that fits no word is still made, and turns the stopped flaps red.
 - The first train takes 45 seconds at the `local` pace, and each one after it takes 1.5 seconds less. No time passes while a train crosses the board.
+- No flap turns while a key is waiting. A flood of keys, under 5 ms apart, holds the board still, and it then makes up the time.
 - Each train deals the eight speeds out afresh. The flaps keep their letters, and the brake goes back to the first column.
 - The game pauses when it's suspended, or when the terminal is too small, even while a train is crossing.
 - A wiped row leaves its announcement trailing off in "...". A poem is named after its best word, and one with no words isn't saved.

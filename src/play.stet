@@ -1,8 +1,8 @@
 // The loop that runs the game on a terminal.
 //
-// Each round paints a frame, handles a key that's pressed while it shows, and only then turns
-// the flaps. So a key acts on the letters that were on the screen. That's why this doesn't use
-// extra/term_ui, which fires a timer that's due before it handles the keys that are waiting.
+// Each round paints a frame and handles one key, and the flaps turn only when no key is left. So a
+// key acts on the letters that were on the screen. That's why this doesn't use extra/term_ui, which
+// fires a timer that's due before it handles the keys that are waiting.
 import io
 import screen_io { ScreenIo }
 import tasks
@@ -23,7 +23,7 @@ pub table Ending | exit_code: u8 {
 
 type Keyboard { parser: InputParser = InputParser(read_size), last_input: MonotonicTime }
 
-type Input = event(tui.Event) | nothing | closed
+type Input = event(tui.Event) | part_of_event | nothing | closed
 
 // Returns one event, waiting until something is typed or the wait is interrupted.
 fn Keyboard.next(edit self) -> Input {
@@ -32,6 +32,7 @@ fn Keyboard.next(edit self) -> Input {
     :bytes(bytes) => {
       @parser.push(bytes)
       @last_input = Clock.monotonic()
+      return if @parser.next_without_alt() is some(event) { :event(event) } else { :part_of_event }
     }
     :timed_out | :canceled => {
       waited = Clock.monotonic() - @last_input
@@ -63,6 +64,7 @@ pub fn run(edit state: App, tick: Duration) -> Ending {
   var display = Display(tui.Modes { palette: ScreenIo.palette() })
   var keyboard = Keyboard { last_input: Clock.monotonic() }, next_tick = Clock.monotonic() + tick
   while not tasks.is_canceled() {
+    round_start = Clock.monotonic()
     size = ScreenIo.size()
     state.set_room(view.has_room(size))
 
@@ -88,16 +90,18 @@ pub fn run(edit state: App, tick: Duration) -> Ending {
         _ = ScreenIo.suspend()
       }
       :event(:key(key, :plain)) => state.press(key)
-      :event(_) | :nothing => {}
+      :event(_) | :part_of_event | :nothing => {}
     }
 
     if state.has_quit { return :quit }
-    now = Clock.monotonic()
-    if now >= next_tick {
-      state.tick()
 
-      // After a stall the game carries on where it was, and doesn't rush to catch up.
-      next_tick = if next_tick + tick > now { next_tick + tick } else { now + tick }
+    // After a stall the game carries on where it was, and doesn't rush to catch up. But ticks that
+    // were only held up by a run of keys are made up, so that the train is on time.
+    now = Clock.monotonic()
+    if now - max(round_start, next_tick) >= tick { next_tick = now }
+    if input is :nothing and now >= next_tick {
+      state.tick()
+      next_tick += tick
     }
   }
 
