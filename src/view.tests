@@ -138,6 +138,14 @@ test "a train wipes an unfinished row as it passes, and an evening of those has 
   expect screen(state).contains("The last train has gone, and not a word was caught.")
 }
 
+test "a row that fits no word is still red as the train comes to wipe it" {
+  var state = playing("sea")
+  catch_letters(edit state.evening, "x")
+  run_for(edit state, state.evening.ticks_left())
+  expect state.scene is :crossing(_)
+  expect flap_style(draw(state, (72, 24)), 0).color == paint.red
+}
+
 test "the screen explains the colors and the keys" {
   var state = App { ..playing("sea"), scene: :welcome }
   expect screen(state).contains("Green capitals can still make a word.")
