@@ -192,3 +192,31 @@ test "whatever is pressed, the lit flaps are those that a listed word fits" (ste
     }
   }
 }
+
+test "a stopped flap is amber if a word fits and red if none does, until the train passes it" (
+  caught: [Bool; 8],
+  seed: u8,
+) {
+  list = "a be cab deaf egg fig hijack klaxon moon purest quiz vow wry oxygen stardust"
+  var state = App { evening: evening.evening_with(list, seed), scene: :playing }
+  for is_caught in caught {
+    if is_caught { state.press(:char(' ')) }
+    state.press(:right)
+  }
+
+  columns = List.filled_by(8, column => column).filter(column => caught[column])
+  letters = state.evening.row.flaps.map(flap => flap.letter)
+  fits = list.words().any(word => columns.all(column => word.get(column) == letters[column]))
+  run_for(edit state, state.evening.ticks_left() - 1)
+  for ticks in [0, 1, 16, 16] {
+    run_for(edit state, ticks)
+    frame = draw(state, (72, 24))
+    for column in columns {
+      style = flap_style(frame, column)
+      expect style.reverse or ticks > 1
+      if style.reverse {
+        expect style.color == if fits { paint.amber } else { paint.red }
+      }
+    }
+  }
+}
