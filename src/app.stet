@@ -6,8 +6,8 @@ import ./row { Row }
 // How many ticks a train takes to cross the board.
 pub const crossing_ticks = 64
 
-// A train that's crossing the board, and the row that it's taking away.
-pub data Crossing { row: Row, ticks: CrossingTime = 0 }
+// A train that's crossing the board, the row that it's taking away, and whether a word fitted that.
+pub data Crossing { row: Row, has_fit: Bool, ticks: CrossingTime = 0 }
 
 type CrossingTime = Int where 0 <= it <= crossing_ticks
 
@@ -135,7 +135,8 @@ pub fn App.tick(edit self) {
 
 // Makes a change, and shows the train if that made it depart.
 fn App.watch_for_train(edit self, change: fn(edit Evening)) {
-  (train, last_row) = (@evening.train(), @evening.row)
+  train = @evening.train()
+  crossing = Crossing { row: @evening.row, has_fit: @evening.outlook.fit_count > 0 }
   change(edit @evening)
-  if @evening.train() != train { @scene = :crossing(Crossing { row: last_row }) }
+  if @evening.train() != train { @scene = :crossing(crossing) }
 }

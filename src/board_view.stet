@@ -18,6 +18,7 @@ const alphabet: List<Letter> = List.filled_by(26, at => Letter('a' + at))
 const unlit = Style { ..ink(gray), dim: true }
 const unlit_flap = Style { ..unlit, background: slate }
 const caught_flap = Style { ..ink(amber), reverse: true }
+const dead_end_flap = Style { ..caught_flap, color: red }
 
 fn left_edge(column: Column) -> Int { 4 + column * (flap_width + 1) }
 
@@ -78,11 +79,7 @@ fn flap_style(game: Evening, column: Column, flap: Flap) -> Style {
     return Style { ..letter_style(game, column, flap.letter), background: slate }
   }
 
-  if game.outlook.useful.has(column, flap.letter) {
-    caught_flap
-  } else {
-    Style { ..caught_flap, color: red }
-  }
+  if game.outlook.useful.has(column, flap.letter) { caught_flap } else { dead_end_flap }
 }
 
 // A lit letter is also a capital, so that the game can be played without colors.
@@ -142,8 +139,9 @@ pub fn draw_crossing(edit frame: Frame, train: Crossing, cargo: Str) {
   window = cargo.chars.map(letter => "{letter} ").join("").pad_end(2 * row.width)
   length = carriage_width + engine_width
   tail = (paint.columns + length) * train.ticks / crossing_ticks - length
+  stopped = if train.has_fit { caught_flap } else { dead_end_flap }
   for column, flap in train.row.flaps {
-    style = if flap.is_stopped and left_edge(column) > tail { caught_flap } else { unlit_flap }
+    style = if flap.is_stopped and left_edge(column) > tail { stopped } else { unlit_flap }
     draw_flap(edit frame, left_edge(column), flap_top, flap.letter, style)
   }
 
