@@ -369,6 +369,14 @@ test "the terminal's arrow keys and Backspace work, even when they arrive togeth
   })
 }
 
+test "Backspace works on a terminal that sends it as Ctrl-H" with scenarios {
+  scenarios.run(main, autostart: false, () => {
+    game = catch_word("a")
+    game.type_text("\x08")
+    expect becomes_true(1s, () => screen(game).contains(" ········"))
+  })
+}
+
 test "the whole screen is painted again after Ctrl-L, or a stop from outside" with scenarios {
   scenarios.run(main, autostart: false, () => {
     game = start_game("")
