@@ -377,6 +377,20 @@ test "Backspace works on a terminal that sends it as Ctrl-H" with scenarios {
   })
 }
 
+test "the arrows, Backspace and Enter work in each form that terminals send" with scenarios {
+  scenarios.run(main, autostart: false, () => {
+    (right, left) = each(("\x1b[C", "\x1b[D"), ("\x1bOC", "\x1bOD"))
+    backspace = each("\x7f", "\x08")
+    enter = each("\r", "\x1bOM")
+    write_file("list", "a b c d e f g h i j k l m n o p q r s t u v w x y z")
+    game = start_game("--words list")
+    game.type_text("{right} ")
+    expect becomes_true(1s, () => screen(game).contains("No word fits"))
+    game.type_text("{backspace}{left} {enter}")
+    expect becomes_true(1s, () => screen(game).contains("is now departing. +1"))
+  })
+}
+
 test "the whole screen is painted again after Ctrl-L, or a stop from outside" with scenarios {
   scenarios.run(main, autostart: false, () => {
     game = start_game("")
