@@ -89,6 +89,7 @@ pub fn run(edit state: App, tick: Duration) -> Ending {
         ScreenIo.write(display.restore())
         _ = ScreenIo.suspend()
       }
+      :event(:key(:char('h'), :ctrl)) => state.press(:backspace)  // as some terminals send it
       :event(:key(key, :plain)) => state.press(key)
       :event(_) | :part_of_event | :nothing => {}
     }
