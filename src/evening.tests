@@ -67,6 +67,7 @@ test "each of twelve trains has its own speeds and announcement" (seed: u16) {
 
   game.tick()
   expect game.train() == 12 and Set.of(game.poem.lines.map(line => line.opening)).size == 12
+  expect game.poem.lines[11].opening == "This service terminates at"
 }
 
 test "every letter comes round twice, even for the last train" {

@@ -93,3 +93,12 @@ test "Space catches the letter that was showing, even if it has to wait behind o
   caught = state.evening.row.stops()[0] else panic("nothing was caught")
   expect Player.seen.lower_ascii().contains("╡{Char(caught)}╞")
 }
+
+test "the time that a frame takes doesn't slow the ticks"
+    with Player = Typist { frames_before_keys: 180, keys: "" } {
+  var state = playing("sea")
+  start = Clock.monotonic()
+  play_slowly(edit state, each(1ms, 10ms))
+  behind = Clock.monotonic() - start - 25ms * state.evening.ticks_waited
+  expect state.evening.ticks_waited == 199 and 0ms <= behind < 25ms
+}
