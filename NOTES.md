@@ -3,9 +3,12 @@
 ## Open questions
 - The spec doesn't say where in the row a word sits. Here it starts in the first column, like a destination.
 - It doesn't say what a bad catch costs. Here a flap can be let go again, so it only costs time.
-- A supplied list has no pronunciations, so its rhymes are guessed from spelling, unless it names them.
-- "The one shown on that tick" is taken to mean the last frame that the program sent. It makes no allowance for a slow connection.
-- "Suspended" below is taken to mean by Ctrl-Z. No time passes while another program has stopped the game either, but then it carries on without waiting for a key.
+- A supplied list has no pronunciations, so its rhymes are guessed from spelling, unless it names them. Tried on the built-in words, the guess finds 59% of the rhyming pairs, and 83% of those that it finds are right.
+- "The one shown on that tick" is taken to mean the last frame that the program sent. It makes no allowance for a slow connection, so with a lag of 100 ms about one catch in four takes the next letter. Should it judge a catch by the frame that the terminal has confirmed?
+- "Suspended" below is taken to mean by Ctrl-Z. No time passes while another program has stopped the game either, but then it carries on without waiting for a key. Should that pause too?
+- The poem is saved only as the player leaves, so SIGKILL or a power cut loses it, even on the closing screen. Should it be saved after the last train, or a line at a time?
+- A `--poems` file that can't be written is found out only at the end. The poem is printed then, which is no help after a hangup. Should the game refuse to start?
+- A list's lines end in LF or CR LF. With CR alone it's all one line, so a `#` hides the rest of it without a warning. Should CR end a line too?
 
 ## Rules that must always hold
 1. A flap only ever moves on to the next letter, from A to Z and round again. It never skips or goes back.
@@ -25,5 +28,5 @@
 - A finished word that's on the board when the player leaves goes into the poem.
 - A list is read without regard to case, and a repeated word keeps its first rhyme.
 - A list that can't be read, has no playable word or is also the file of poems is refused, with exit code 2.
-- If the poem can't be saved, it's still printed, and the exit code is 1.
+- If the poem can't be saved, it's still printed, and the exit code is 1, even if a signal ended the game.
 - A save waits 5 seconds for another program that has locked the file, and then counts as failed.

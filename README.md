@@ -40,11 +40,11 @@ Words are separated by spaces or lines, and `#` begins a comment. Those of 1 to 
 Each of these says where its proof stops.
 
 - **The flaps.** No key or tick makes a flap skip a letter or go back, and no key turns one. A flap turns only from a letter that has been drawn. How fast each one spins is only tested.
-- **The keys.** During play, left and right move the brake one column their way, Space stops or frees just the flap under it, x and Backspace free them all, Enter sends a finished word, and p and Esc pause. Moving, pausing and waiting never free a flap, until a train takes the row. A key acts on the very state that was last drawn. Reading keys from the terminal, and getting each frame to it, are only tested.
-- **The lights.** A letter is given a light and a capital exactly when some listed word fits it and every letter that's stopped, and that's never out of date. It's pink if such a word would rhyme, and otherwise green. A stopped flap is red exactly when no word fits. The count of words that fit is right, and any suggestion is a listed word that fits. That each letter, its color and the brake are drawn in the right place is only tested.
+- **The keys.** During play, left and right move the brake one column their way, Space stops or frees just the flap under it, x and Backspace free them all, Enter sends a finished word, and p and Esc pause. Moving, pausing and waiting never free a flap, until a train takes the row. A key acts on the very state that was last drawn, and the flaps turn only after a look for keys has found none. Reading keys from the terminal, and getting each frame to it, are only tested.
+- **The lights.** A letter is given a light and a capital exactly when some listed word fits it and every letter that's stopped, and that's never out of date. It's pink if such a word would rhyme, and otherwise green. A stopped flap is red exactly when no word fits. The count of words that fit is right, and any suggestion is a listed word that fits. That each letter, its color and the brake are drawn in the right place is only tested, and so are the colors while a train crosses.
 - **The score.** A row that departs has a word in the poem exactly when its stopped letters spell a listed one. That word scores as described above, and any other row scores nothing. Which words rhyme is only tested.
 - **The trains.** The first comes after 1,800 ticks of play, and each later one takes 60 fewer. No tick counts on the welcome screen, in a pause or while a train crosses. That a `local` tick lasts 25 ms, which makes those 45 and 1.5 seconds, is only tested.
-- **The poem.** If it has a word, its text has every line, once and in order, in verses of four. When the game ends, a finished word on the board is added, and that whole text is saved once, or else the exit code is 1. The title, the total, which file it goes to and the closing screen are only tested.
+- **The poem.** If it has a word, its text has every line, once and in order, in verses of four. When the game ends, a finished word on the board is added, and that whole text is saved once, or else the exit code is 1. The save comes before the screen is given back, and won't wait over 5 seconds for a locked file. The title, the total, which file it goes to, printing it and the closing screen are only tested.
 - **Earlier poems.** The only way that the program changes a file is by Stet's call for adding to its end. A full disk, and two players who save at once, are only tested.
 - **Crashes.** No bad index or arithmetic in the game's own code can crash it, short of a counter running out. One thing is checked at run time instead: that a crossing train has a line to show.
 
@@ -52,4 +52,6 @@ Each of these says where its proof stops.
 - Reading a list and the command line.
 - That Ctrl-Z or too small a terminal pauses the game, and that it doesn't rush after a stall.
 - The rest of the screen: the large letters, the verse, the help and the coming train.
-- That Ctrl-C, SIGINT, SIGTERM, SIGQUIT and a hangup end the game, and so save the poem. It's saved only as you leave, so SIGKILL or a power cut loses that evening's.
+- That Ctrl-C, SIGINT, SIGTERM, SIGQUIT and a hangup end the game, and so save the poem, and that SIGTERM does so even if the terminal has frozen.
+
+The poem is saved only as you leave. So SIGKILL or a power cut loses that evening's, and so does forcing the game to stop with another `kill -INT` while it's saving.

@@ -146,7 +146,7 @@ test "pressing Ctrl-C again while the poem is being saved doesn't lose it" with 
   })
 }
 
-test "no signal that comes during the save can lose the poem" with scenarios {
+test "a signal that comes just after leaving doesn't cut the save short" with scenarios {
   scenarios.run(main, autostart: false, () => {
     game = catch_word("a")
     turn = io.lock("poems.txt")
