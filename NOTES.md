@@ -1,11 +1,6 @@
 # Notes
 
 ## Open questions
-- The spec doesn't say where in the row a word sits. Here it starts in the first column, like a destination.
-- It doesn't say what a bad catch costs. Here a flap can be let go again, so it only costs time.
-- A supplied list has no pronunciations, so its rhymes are guessed from spelling, unless it names them. Tried on the built-in words, the guess finds 59% of the rhyming pairs, and 83% of those that it finds are right.
-- "The one shown on that tick" is taken to mean the last frame that the program sent. It makes no allowance for a slow connection, so with a lag of 100 ms about one catch in four takes the next letter. Should it judge a catch by the frame that the terminal has confirmed?
-- "Suspended" below is taken to mean by Ctrl-Z. No time passes while another program has stopped the game either, but then it carries on without waiting for a key. Should that pause too?
 - The poem is saved only as the player leaves, so SIGKILL or a power cut loses it, even on the closing screen. Should it be saved after the last train, or a line at a time?
 - A `--poems` file that can't be written is found out only at the end. The poem is printed then, which is no help after a hangup. Should the game refuse to start?
 - A list's lines end in LF or CR LF. With CR alone it's all one line, so a `#` hides the rest of it without a warning. Should CR end a line too?
@@ -18,15 +13,17 @@
 5. My poem isn't lost when I leave, and saving it never harms an earlier one.
 
 ## Other rules
-- A row spells a word only if no flap beyond that word is stopped.
-- A catch that fits no word is still made, and turns the stopped flaps red.
+- A word starts in the first column. A row spells a word only if no flap beyond that word is stopped.
+- A catch that fits no word is still made, and turns the stopped flaps red. It costs only time, since a flap can be let go again.
+- A catch acts on the last frame that the game sent, with no allowance for a slow connection.
 - The first train takes 45 seconds at the `local` pace, and each one after it takes 1.5 seconds less. No time passes while a train crosses the board.
 - No flap turns while a key is waiting. A flood of keys, under 5 ms apart, holds the board still, and it then makes up the time.
 - Each train deals the eight speeds out afresh. The flaps keep their letters, and the brake goes back to the first column.
-- The game pauses when it's suspended, or when the terminal is too small, even while a train is crossing.
+- The game pauses at Ctrl-Z, or when the terminal is too small, even while a train is crossing. After a stop from outside, it carries on where it was.
 - A wiped row leaves its announcement trailing off in "...". A poem is named after its best word, and one with no words isn't saved.
 - A finished word that's on the board when the player leaves goes into the poem.
 - A list is read without regard to case, and a repeated word keeps its first rhyme.
+- A supplied list's rhymes are guessed from spelling, unless it names them.
 - A list that can't be read, has no playable word or is also the file of poems is refused, with exit code 2.
 - If the poem can't be saved, it's still printed, and the exit code is 1, even if a signal ended the game.
 - A save waits 5 seconds for another program that has locked the file, and then counts as failed.

@@ -26,6 +26,8 @@ It needs a terminal of at least 72 by 24.
 
 A word starts in the first column, and you can catch its letters in any order. The next four letters fall toward each flap. A green capital can still make a word, and a pink one can make a rhyme.
 
+A catch acts on the last frame that the game sent. On a slow connection you see that frame late, so a catch can take the next letter. The `sleeper` pace helps.
+
 A word scores its length squared. That's doubled if it's new to the poem and rhymes with an earlier word in its verse of four lines.
 
 When you leave, the poem is printed, and added to poems.txt or the file that `--poems` names. `--pace` is `sleeper`, `local` or `express`, and `--seed` repeats an evening.
@@ -34,7 +36,7 @@ When you leave, the poem is printed, and added to poems.txt or the file that `--
     printf 'owl howl prowl\noon: moon june  # these rhyme by ear\n' > mine.txt
     tmp/main --words mine.txt
 
-Words are separated by spaces or lines, and `#` begins a comment. Those of 1 to 8 letters from A to Z are used, and the welcome screen counts the rest. Words rhyme if they have the same name before a colon. Without one, a word's name is guessed from its spelling, as `oon` is for "spoon". The 2,516 built-in words all have their rhymes named, in src/words.txt.
+Words are separated by spaces or lines, and `#` begins a comment. Those of 1 to 8 letters from A to Z are used, and the welcome screen counts the rest. Words rhyme if they have the same name before a colon. Without one, a word's name is guessed from its spelling, as `oon` is for "spoon". That guess often misses, so name the rhymes that matter to you. The 2,516 built-in words all have their rhymes named, in src/words.txt.
 
 ## What's proved
 Each of these says where its proof stops.
