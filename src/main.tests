@@ -192,6 +192,28 @@ test "a whole evening is saved and printed, line for line as it was played" with
   })
 }
 
+// Starts a game in which any letter is a word, and sends eleven of them.
+fn reach_last_train() -> HostProcess {
+  write_file("list", "a b c d e f g h i j k l m n o p q r s t u v w x y z")
+  game = start_game("--words list --seed 3")
+  game.resize(72, 24)
+  game.type_text(" \r\x1ap".repeat(11))  // A pause cuts each crossing short.
+  expect becomes_true(20s, () => screen(game).contains("Train 12 of 12"))
+  game
+}
+
+test "a finished poem survives a kill on the closing screen" with scenarios {
+  scenarios.run(main, autostart: false, () => {
+    game = reach_last_train()
+    game.type_text(" \r")
+    wait(2s)
+    expect screen(game).contains("All change, please.")
+    game.signal(:kill)
+    expect game.wait_for_exit(1s) is not none
+    expect read_file("poems.txt")?.ends_with("(12 points)\n\n") == true
+  })
+}
+
 test "an earlier poem that doesn't end its last line is kept apart from the new one"
     with scenarios {
   scenarios.run(main, autostart: false, () => {
