@@ -13,6 +13,7 @@ import ./evening { Evening }
 import ./play
 import ./row
 import ./words { WordList }
+import ./view
 
 // Catch the flaps of a departure board on letters that make words.
 data Options {
@@ -113,6 +114,13 @@ fn main() -> u8 {
   // However the game ends, the poem is kept, and only once.
   claim after play.run(_, _) returned _ { end_evening called }
   claim io.append_lines.calls.size <= 1
+
+  // The save of a finished poem begins before the next frame, so it waits for no key or terminal.
+  claim before view.draw(shown, _) {
+    if shown.evening.is_over() and shown.evening.poem.text() is some(text) {
+      save_poem(text: text) called
+    }
+  }
 
   // Giving the screen back can block for good, and after that a signal kills the program outright.
   claim before io.append_lines(_, _, _, _) { terminal.full_screen never returned _ }
