@@ -1,7 +1,6 @@
 # Notes
 
 ## Open questions
-- The poem is saved only as the player leaves, so SIGKILL or a power cut loses it, even on the closing screen. Should it be saved after the last train, or a line at a time?
 - A `--poems` file that can't be written is found out only at the end. The poem is printed then, which is no help after a hangup. Should the game refuse to start?
 - A list's lines end in LF or CR LF. With CR alone it's all one line, so a `#` hides the rest of it without a warning. Should CR end a line too?
 
@@ -11,6 +10,7 @@
 3. A lit letter never lies: some listed word fits it and every letter that I've stopped. No such letter is left dark.
 4. Only a listed word scores, by its length and its rhyme, and a train never wipes a word that I've finished.
 5. My poem isn't lost when I leave, and saving it never harms an earlier one.
+6. Once the game says that my poem is saved, it's in the file, whole and exactly once, however I leave.
 
 ## Other rules
 - A word starts in the first column. A row spells a word only if no flap beyond that word is stopped.
@@ -20,10 +20,12 @@
 - No flap turns while a key is waiting. A flood of keys, under 5 ms apart, holds the board still, and it then makes up the time.
 - Each train deals the eight speeds out afresh. The flaps keep their letters, and the brake goes back to the first column.
 - The game pauses at Ctrl-Z, or when the terminal is too small, even while a train is crossing. After a stop from outside, it carries on where it was.
-- A wiped row leaves its announcement trailing off in "...". A poem is named after its best word, and one with no words isn't saved.
+- A wiped row leaves its announcement trailing off in "...". A poem is named after its best word, and one with no words isn't saved, and nothing is said about saving it.
 - A finished word that's on the board when the player leaves goes into the poem.
 - A list is read without regard to case, and a repeated word keeps its first rhyme.
 - A supplied list's rhymes are guessed from spelling, unless it names them.
 - A list that can't be read, has no playable word or is also the file of poems is refused, with exit code 2.
-- If the poem can't be saved, it's still printed, and the exit code is 1, even if a signal ended the game.
-- A save waits 5 seconds for another program that has locked the file, and then counts as failed.
+- The poem is saved as soon as the twelfth row departs, and the closing screen says whether it was. If that save fails, it's tried once more on leaving. An evening that's left early is saved on leaving.
+- SIGKILL or a power cut before the twelfth row departs loses that evening, as does a forced stop during a save.
+- If the save on leaving fails, the poem is still printed, and the exit code is 1, even if a signal ended the game.
+- A save waits 5 seconds for another program that has locked the file, and then counts as failed. During the twelfth row's wait the screen keeps moving and says that it's saving. q lets that wait finish first, while Ctrl-C or a signal goes straight to the try on leaving.

@@ -30,7 +30,9 @@ A catch acts on the last frame that the game sent. On a slow connection you see 
 
 A word scores its length squared. That's doubled if it's new to the poem and rhymes with an earlier word in its verse of four lines.
 
-When you leave, the poem is printed, and added to poems.txt or the file that `--poems` names. `--pace` is `sleeper`, `local` or `express`, and `--seed` repeats an evening.
+The poem is added to poems.txt, or the file that `--poems` names, as soon as the twelfth row departs, and the closing screen says whether that worked. If it didn't, or you leave early, the poem is saved as you leave. Leaving also prints it.
+
+`--pace` is `sleeper`, `local` or `express`, and `--seed` repeats an evening.
 
 ## Your own words
     printf 'owl howl prowl\noon: moon june  # these rhyme by ear\n' > mine.txt
@@ -46,7 +48,7 @@ Each of these says where its proof stops.
 - **The lights.** A letter is given a light and a capital exactly when some listed word fits it and every letter that's stopped, and that's never out of date. It's pink if such a word would rhyme, and otherwise green. A stopped flap is red exactly when no word fits. The count of words that fit is right, and any suggestion is a listed word that fits. That each letter, its color and the brake are drawn in the right place is only tested, and so are the colors while a train crosses.
 - **The score.** A row that departs has a word in the poem exactly when its stopped letters spell a listed one. That word scores as described above, and any other row scores nothing. Which words rhyme is only tested.
 - **The trains.** The first comes after 1,800 ticks of play, and each later one takes 60 fewer. No tick counts on the welcome screen, in a pause or while a train crosses. That a `local` tick lasts 25 ms, which makes those 45 and 1.5 seconds, is only tested.
-- **The poem.** If it has a word, its text has every line, once and in order, in verses of four. When the game ends, a finished word on the board is added, and that whole text is saved once, or else the exit code is 1. The save comes before the screen is given back, and its wait for a locked file has a limit. The title, the total, which file it goes to, printing it and the closing screen are only tested.
+- **The poem.** If it has a word, its text has every line, once and in order, in verses of four. Once the twelfth row has departed, its save is tried before the next frame. When the game ends, a finished word on the board is added, and either that whole text has been saved or the exit code is 1. No save follows one that succeeded, and the closing screen is told that the poem is saved exactly when it is. Every save comes before the screen is given back, and no try waits over 5 seconds for a locked file. The title, the total, which file it goes to, printing it, when the twelfth row's save gives up, that a failed save leaves nothing behind, and what the closing screen shows are only tested.
 - **Earlier poems.** The only way that the program changes a file is by Stet's call for adding to its end. A full disk, and two players who save at once, are only tested.
 - **Crashes.** No bad index or arithmetic in the game's own code can crash it, short of a counter running out. One thing is checked at run time instead: that a crossing train has a line to show.
 
@@ -56,4 +58,4 @@ Each of these says where its proof stops.
 - The rest of the screen: the large letters, the verse, the help and the coming train.
 - That Ctrl-C, SIGINT, SIGTERM, SIGQUIT and a hangup end the game, and so save the poem, and that SIGTERM does so even if the terminal has frozen.
 
-The poem is saved only as you leave. So SIGKILL or a power cut loses that evening's, and so does forcing the game to stop with another `kill -INT` while it's saving.
+SIGKILL or a power cut before the twelfth row departs loses that evening's poem. So does a forced stop during a save, such as a second `kill -INT`.

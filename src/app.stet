@@ -1,5 +1,6 @@
 // What each key and each tick does. There are no ports here, so a test can play without a terminal.
 import extra/tui { Key }
+import ./book { SaveStatus }
 import ./evening { Evening }
 import ./row { Row }
 
@@ -21,6 +22,7 @@ pub data App {
   // Whether the terminal is large enough to show the board.
   has_room: Bool = true,
   has_quit: Bool = false,
+  save: SaveStatus = :not_due,
 }
 
 // The board is showing, and the keys work on it.

@@ -6,9 +6,9 @@ must only panic explicitly
 import cli
 import io
 import screen_io { ScreenIo }
-import tasks
 import terminal
 import ./app { App }
+import ./book
 import ./evening { Evening }
 import ./play
 import ./row
@@ -38,9 +38,6 @@ type Failure { message: LogLine }
 // How long the program has to finish after a signal such as SIGTERM.
 const time_to_stop = 10s
 
-// How long a save waits for another program that has locked the file of poems.
-const lock_wait = 5s
-
 // No file is ever changed except by adding to its end, so an earlier poem can't be overwritten.
 claim never uses files except [files.read, io.append_lines]
 
@@ -65,15 +62,12 @@ fn read_words(path: Path, poems: Path) -> WordList {
   list
 }
 
-fn save_poem(path: Path, text: Str) {
-  claim before io.append_lines(_, bytes, _, _) { bytes == text.bytes + ['\n'] }
-  claim succeeds == (io.append_lines returned _)
-
-  // If a signal ended the game, it has also canceled this task.
-  tasks.uncanceled(forever, () => io.append_lines(path, "{text}\n", wait: lock_wait))
+// No more can be added to the poem, and all of it is in the file.
+spec fn is_kept(game: Evening) -> Bool {
+  game.is_over() and game.poem.text() is some(text) and book.save(text: text) returned _
 }
 
-fn end_evening(edit game: Evening, poems: Path) {
+fn end_evening(edit game: Evening, poems: Path, is_saved: Bool) {
   // A finished word that's still on the board goes into the poem, and then all of that is saved.
   claim if (old game).has_word_to_send() {
     evening.has_departed(old game, game)
@@ -81,18 +75,23 @@ fn end_evening(edit game: Evening, poems: Path) {
     identical(game.poem, old game.poem)
   }
 
-  claim if succeeds and game.poem.text() is some(text) { save_poem(text: text) returned _ }
+  claim if succeeds and not is_saved and game.poem.text() is some(text) {
+    book.save(text: text) returned _
+  }
 
   game.send()
-  if game.poem.text() is some(text) { save_poem(poems, text) }
+  if not is_saved and game.poem.text() is some(text) { book.save(poems, text, book.lock_wait) }
 }
 
 // Plays the evening, and then saves and prints its poem. Returns the exit code.
 fn play_on_screen(edit state: App, tick: Duration, poems: Path) -> u8 {
   var save_error: io.Error? = none
   (exit_code, received) = terminal.full_screen(time_to_stop, screen => {
-    ending = with ScreenIo = screen.io() { play.run(edit state, tick) }
-    end_evening(edit state.evening, poems) catch e { save_error = e }
+    ending = with ScreenIo = screen.io() { play.run(edit state, tick, poems) }
+    end_evening(edit state.evening, poems, is_saved: state.save is :saved) catch e {
+      save_error = e
+    }
+
     ending.exit_code
   }) catch e {
     (io.report(1, "departing: can't use the terminal: {e}"), none)
@@ -112,13 +111,22 @@ fn play_on_screen(edit state: App, tick: Duration, poems: Path) -> u8 {
 
 fn main() -> u8 {
   // However the game ends, the poem is kept, and only once.
-  claim after play.run(_, _) returned _ { end_evening called }
-  claim io.append_lines.calls.size <= 1
+  claim after play.run(_, _, _) returned _ { end_evening called }
+  claim before end_evening(game, _, is_saved) {
+    if is_saved { is_kept(game) }
+  }
+
+  claim before io.append_lines(_, _, _, _) { io.append_lines never returned _ }
+
+  // The screen is told that the poem is saved exactly when it is.
+  claim before view.draw(shown, _) {
+    if shown.save is :saved { is_kept(shown.evening) } else { io.append_lines never returned _ }
+  }
 
   // The save of a finished poem begins before the next frame, so it waits for no key or terminal.
   claim before view.draw(shown, _) {
     if shown.evening.is_over() and shown.evening.poem.text() is some(text) {
-      save_poem(text: text) called
+      book.save(text: text) called
     }
   }
 

@@ -214,6 +214,168 @@ test "a finished poem survives a kill on the closing screen" with scenarios {
   })
 }
 
+// The closing screen's title, three verses and total, as the file would hold them.
+fn poem_on_screen(game: HostProcess) -> Text {
+  text = screen(game).lines()[2..20].map(line => "{line.trim()}\n").join("") + "\n"
+  expect text.starts_with("The 18:05 to ") and text.ends_with(" points)\n\n")
+  text
+}
+
+fn has_printed(game: HostProcess, text: Str) -> Bool {
+  game.terminal_output().replace("\r", "").contains(text)
+}
+
+test "a poem that's said to be saved is in the file once, however the player leaves"
+    with scenarios {
+  set_time_limit(120s)
+  scenarios.run(main, autostart: false, () => {
+    game = reach_last_train()
+    game.type_text(" \r")
+    wait(2s)
+    whole = poem_on_screen(game)
+    expect screen(game).contains("The poem is saved.") and read_file("poems.txt") == whole
+    exit_code = each(0, 130, 143, 137)
+    match exit_code {
+      0 => game.type_text("q")
+      130 => game.type_text("\x03")
+      143 => game.signal(:term)
+      else => game.signal(:kill)
+    }
+
+    expect game.wait_for_exit(1s) == exit_code
+    expect has_printed(game, "{whole}Saved in poems.txt\n") == (exit_code != 137)
+    scenarios.power_loss()
+    expect read_file("poems.txt") == whole
+  })
+}
+
+test "the poem is saved if the last train takes the row by itself, or wipes it" with scenarios {
+  set_time_limit(120s)
+  scenarios.run(main, autostart: false, () => {
+    (keys, total) = each((" ", "(12 points)"), ("x", "(11 points)"))
+    game = reach_last_train()
+    game.type_text(keys)
+    wait(31s)
+    expect screen(game).contains(total) and screen(game).contains("The poem is saved.")
+    expect read_file("poems.txt") == poem_on_screen(game)
+  })
+}
+
+fn has_one_whole_poem() -> Bool {
+  text = read_file("poems.txt") else return false
+  text.lines().size == 19 and text.starts_with("The 18:05 to") and text.ends_with("(12 points)\n\n")
+}
+
+test "leaving as the last train crosses, or just before, saves the poem once" with scenarios {
+  scenarios.run(main, autostart: false, () => {
+    game = reach_last_train()
+    game.type_text(each(" \rq", " q"))
+    expect game.wait_for_exit(1s) == 0 and has_one_whole_poem()
+  })
+}
+
+test "if the file is locked at the last train, the try on leaving decides" with scenarios {
+  set_time_limit(120s)
+  scenarios.run(main, autostart: false, () => {
+    write_file("poems.txt", "old\n")
+    turn = io.lock("poems.txt")
+    game = reach_last_train()
+    game.type_text(" \r")
+    wait(4900ms)
+    expect screen(game).contains("Saving the poem...")
+    wait(200ms)
+    expect screen(game).contains("The poem isn't saved yet.")
+    whole = poem_on_screen(game)
+
+    is_let_go = each(true, false)
+    if is_let_go { _ = take turn }
+    wait(200ms)
+    expect read_file("poems.txt") == "old\n"
+    game.type_text("q")
+    expect game.wait_for_exit(6s) == if is_let_go { 0 } else { 1 }
+    expect read_file("poems.txt") == if is_let_go { "old\n{whole}" } else { "old\n" }
+    expect has_printed(game, whole)
+  })
+}
+
+test "a lock that's let go within the wait doesn't fail the save" with scenarios {
+  scenarios.run(main, autostart: false, () => {
+    game = reach_last_train()
+    turn = io.lock("poems.txt")
+    game.type_text(" \r")
+    wait(2s)
+    _ = take turn
+    wait(100ms)
+    expect screen(game).contains("The poem is saved.") and has_one_whole_poem()
+  })
+}
+
+test "q during the wait for a lock still gives the poem both of its tries" with scenarios {
+  scenarios.run(main, autostart: false, () => {
+    game = reach_last_train()
+    turn = io.lock("poems.txt")
+    game.type_text(" \rq")
+    wait(8s)
+    _ = take turn
+    expect game.wait_for_exit(1s) == 0 and has_one_whole_poem()
+  })
+}
+
+test "Ctrl-C or a signal during the wait for a lock goes straight to the last try" with scenarios {
+  scenarios.run(main, autostart: false, () => {
+    game = reach_last_train()
+    _turn = io.lock("poems.txt")
+    game.type_text(" \r")
+    wait(100ms)
+    if each(true, false) { game.type_text("\x03") } else { game.signal(:term) }
+    expect game.wait_for_exit(6s) == 1 and has_printed(game, "\n\n(12 points)\n")
+  })
+}
+
+test "a save that the disk failed leaves nothing for the try on leaving to repeat" with scenarios {
+  scenarios.run(main, autostart: false, () => {
+    game = reach_last_train()
+    scenarios.set_disk_fault(each(:full, :error))
+    game.type_text(" \r")
+    wait(2s)
+    expect screen(game).contains("The poem isn't saved yet.")
+    scenarios.set_disk_fault(:ok)
+    game.type_text("q")
+    expect game.wait_for_exit(1s) == 0
+    scenarios.power_loss()
+    expect has_one_whole_poem()
+  })
+}
+
+test "whatever fails, earlier poems stay, and one that's said to be saved is there once"
+    with scenarios {
+  set_time_limit(120s)
+  scenarios.run(main, autostart: false, () => {
+    write_file("poems.txt", "old\n")
+    game = reach_last_train()
+    simulate(() => {
+      game.type_text(" \rq")
+      _ = game.wait_for_exit(1m)
+    })
+
+    scenarios.power_loss()
+    added = read_file("poems.txt")?.strip_prefix("old\n") else panic("an earlier poem was harmed")
+    if has_printed(game, "Saved in") {
+      expect added.lines().size == 19 and has_printed(game, "{added}Saved in")
+    }
+  })
+}
+
+test "two players who finish together both keep their poems" with scenarios {
+  scenarios.run(main, autostart: false, () => {
+    games = [reach_last_train(), reach_last_train()]
+    for game in games { game.type_text(" \r") }
+    wait(2s)
+    (a, b) = (poem_on_screen(games[0]), poem_on_screen(games[1]))
+    expect read_file("poems.txt") == a + b or read_file("poems.txt") == b + a
+  })
+}
+
 test "an earlier poem that doesn't end its last line is kept apart from the new one"
     with scenarios {
   scenarios.run(main, autostart: false, () => {

@@ -8,6 +8,7 @@ import screen_io { ScreenIo }
 import tasks
 import extra/tui { Display, InputParser }
 import ./app { App }
+import ./book
 import ./row
 import ./view
 
@@ -46,7 +47,7 @@ fn Keyboard.next(edit self) -> Input {
 
 // It writes nothing as it ends, since a frozen terminal would keep the poem from being saved.
 // `terminal.full_screen` turns the display's modes off afterward.
-pub fn run(edit state: App, tick: Duration) -> Ending {
+pub fn run(edit state: App, tick: Duration, poems: Path) -> Ending {
   // A key acts on the very state that was last drawn.
   claim before App.press(pressed, _) {
     last view.draw(drawn, _) returned _ and identical(drawn, pressed)
@@ -61,10 +62,19 @@ pub fn run(edit state: App, tick: Duration) -> Ending {
   // No flap turns while a key is waiting, since that key was aimed at the letters before the turn.
   claim before App.tick(_) { last Keyboard.next returned :nothing }
 
+  state.save = :not_due
   var display = Display(tui.Modes { palette: ScreenIo.palette() })
   var keyboard = Keyboard { last_input: Clock.monotonic() }, next_tick = Clock.monotonic() + tick
   while not tasks.is_canceled() {
+    invariant (state.save is :saved) == (io.append_lines returned _)
+    invariant if state.save is not :not_due {
+      state.evening.is_over()
+        and state.evening.poem.text() is some(text)
+        and book.save(text: text) called
+    }
+
     round_start = Clock.monotonic()
+    state.save = book.save_if_due(poems, state.evening, state.save)
     size = ScreenIo.size()
     state.set_room(view.has_room(size))
 
@@ -94,7 +104,8 @@ pub fn run(edit state: App, tick: Duration) -> Ending {
       :event(_) | :part_of_event | :nothing => {}
     }
 
-    if state.has_quit { return :quit }
+    // A save that has begun gets the whole of its wait before q leaves.
+    if state.has_quit and state.save is not :waiting(_) { return :quit }
 
     // After a stall the game carries on where it was, and doesn't rush to catch up. But ticks that
     // were only held up by a run of keys are made up, so that the train is on time.

@@ -77,7 +77,7 @@ Keys is ScreenIo {
 
 fn play_slowly(edit state: App, frame_time: Duration) {
   with ScreenIo = Keys {}, Stdout = SlowOutput { frame_time } {
-    expect run(edit state, 25ms) is :quit
+    expect run(edit state, 25ms, "poems.txt") is :quit
   }
 }
 

@@ -2,6 +2,7 @@
 import extra/tui { Frame }
 import ./app { App, Crossing }
 import ./board_view
+import ./book { SaveStatus }
 import ./evening { Evening }
 import ./paint { amber, bold, centered, cream, gray, green, ink, pink, red, slate }
 import ./poem { Line, Poem }
@@ -9,6 +10,7 @@ import ./timetable { train_count }
 
 const margin = 4
 const status_row = 17
+const save_row = 21
 const track_row = 22
 const help_row = 23
 
@@ -25,7 +27,8 @@ pub fn draw(state: App, size: (Int, Int)) -> Frame {
   var stage = paint.blank((paint.columns, paint.rows))
   match state.scene {
     :welcome => draw_welcome(edit stage, state.evening, state.skipped_words)
-    :playing | :paused if state.evening.is_over() => draw_closing(edit stage, state.evening.poem)
+    :playing | :paused if state.evening.is_over() =>
+      draw_closing(edit stage, state.evening.poem, state.save)
     :playing => draw_game(edit stage, state.evening, is_paused: false)
     :paused => draw_game(edit stage, state.evening, is_paused: true)
     :crossing(train) => draw_crossing(edit stage, state.evening, train)
@@ -93,12 +96,21 @@ fn draw_crossing(edit frame: Frame, game: Evening, train: Crossing) {
   }
 }
 
-fn draw_closing(edit frame: Frame, finished: Poem) {
+fn draw_closing(edit frame: Frame, finished: Poem, save: SaveStatus) {
   text = finished.text() else "The last train has gone, and not a word was caught."
   lines = text.lines()
   top = (help_row - lines.size) / 2
   for y, line in lines {
     centered(edit frame, top + y, line, if y == 0 { bold(amber) } else { ink(cream) })
+  }
+
+  match save {
+    :not_due => {}
+    :waiting(_) => centered(edit frame, save_row, "Saving the poem...", ink(gray))
+    :saved => centered(edit frame, save_row, "The poem is saved.", bold(green))
+    :failed => {
+      centered(edit frame, save_row, "The poem isn't saved yet. Leaving tries again.", bold(red))
+    }
   }
 
   centered(edit frame, help_row, "All change, please. Press q to leave.", ink(gray))

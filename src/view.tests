@@ -136,6 +136,7 @@ test "a train wipes an unfinished row as it passes, and an evening of those has 
 
   run_for(edit state, 20_000)
   expect screen(state).contains("The last train has gone, and not a word was caught.")
+  expect not screen(state).lower_ascii().contains("sav")
 }
 
 test "a row that fits no word is still red as the train comes to wipe it" {
