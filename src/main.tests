@@ -442,6 +442,13 @@ test "an evening with no words saves nothing" with scenarios {
   })
 }
 
+test "a file of poems in a missing folder is refused before the welcome screen" with scenarios {
+  scenarios.run(main, autostart: false, () => {
+    game = start_command("--poems no/such/book.txt", has_terminal: true)
+    expect game.wait_for_exit(1s) == 2 and not has_printed(game, "Press Enter")
+  })
+}
+
 test "the poem isn't saved into the word list" with scenarios {
   scenarios.run(main, autostart: false, () => {
     write_file("poems.txt", "moon")
