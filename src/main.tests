@@ -449,6 +449,49 @@ test "a file of poems in a missing folder is refused before the welcome screen" 
   })
 }
 
+test "any file of poems that can't be added to is refused, with its name and the reason"
+    with scenarios {
+  scenarios.run(main, autostart: false, () => {
+    write_file("list", "owl")
+    write_file("theirs", "old")
+    scenarios.main_host().edit_disk(disk => { disk.denied = ["theirs", "poems.txt"] })
+    (name, reason) = each(
+      ("no/such/book.txt", "no such file or folder"),
+      (".", "it's a folder"),
+      ("list/book", "it isn't a folder"),
+      ("theirs", "denied"),
+      ("poems.txt", "denied"),
+    )
+    option = if name == "poems.txt" { "" } else { "--poems {name}" }
+    game = start_command("{option} {each("", "--words list")}", has_terminal: true)
+    expect game.wait_for_exit(1s) == 2 and not has_printed(game, "Press Enter")
+    for part in ["\"{name}\"", reason, "--poems"] { expect game.terminal_output().contains(part) }
+  })
+}
+
+test "starting neither waits for the file of poems nor changes it" (
+  contents: List<u8>,
+  is_locked: Bool,
+) with scenarios {
+  scenarios.run(main, autostart: false, () => start_and_leave(contents, is_locked))
+}
+
+test "starting doesn't end an earlier poem's last line" with scenarios {
+  scenarios.run(main, autostart: false, () => start_and_leave("old", is_locked: each(false, true)))
+}
+
+fn start_and_leave(contents: [u8], is_locked: Bool) {
+  write_file("list", "owl")
+  write_file("poems.txt", contents)
+  turn = io.lock("poems.txt")
+  if not is_locked { _ = take turn }
+  game = start_command("--words list", has_terminal: true)
+  wait(50ms)
+  expect screen(game).contains("Press Enter to begin")
+  game.type_text("q")
+  expect game.wait_for_exit(1s) == 0 and scenarios.read_file_bytes("poems.txt") == contents
+}
+
 test "the poem isn't saved into the word list" with scenarios {
   scenarios.run(main, autostart: false, () => {
     write_file("poems.txt", "moon")
