@@ -1,7 +1,6 @@
 # Notes
 
 ## Open questions
-- A `--poems` file that can't be written is found out only at the end. The poem is printed then, which is no help after a hangup. Should the game refuse to start?
 - A list's lines end in LF or CR LF. With CR alone it's all one line, so a `#` hides the rest of it without a warning. Should CR end a line too?
 
 ## Rules that must always hold
@@ -9,7 +8,7 @@
 2. I catch exactly the letter that I see under the brake, and it stays until I let it go or the row departs.
 3. A lit letter never lies: some listed word fits it and every letter that I've stopped. No such letter is left dark.
 4. Only a listed word scores, by its length and its rhyme, and a train never wipes a word that I've finished.
-5. My poem isn't lost when I leave, and saving it never harms an earlier one.
+5. My poem isn't lost when I leave, and neither checking the file nor saving ever harms an earlier poem.
 6. Once the game says that my poem is saved, it's in the file, whole and exactly once, however I leave.
 
 ## Other rules
@@ -25,6 +24,7 @@
 - A list is read without regard to case, and a repeated word keeps its first rhyme.
 - A supplied list's rhymes are guessed from spelling, unless it names them.
 - A list that can't be read, has no playable word or is also the file of poems is refused, with exit code 2.
+- A file of poems that can't be created or opened for adding to is refused before the welcome screen, with exit code 2. The check may leave an empty file where there was none. A lock neither stops nor delays the start, and a full disk shows only as a failed save.
 - The poem is saved as soon as the twelfth row departs, and the closing screen says whether it was. If that save fails, it's tried once more on leaving. An evening that's left early is saved on leaving.
 - SIGKILL or a power cut before the twelfth row departs loses that evening, as does a forced stop during a save.
 - If the save on leaving fails, the poem is still printed, and the exit code is 1, even if a signal ended the game.

@@ -30,7 +30,7 @@ A catch acts on the last frame that the game sent. On a slow connection you see 
 
 A word scores its length squared. That's doubled if it's new to the poem and rhymes with an earlier word in its verse of four lines.
 
-The poem is added to poems.txt, or the file that `--poems` names, as soon as the twelfth row departs, and the closing screen says whether that worked. If it didn't, or you leave early, the poem is saved as you leave. Leaving also prints it.
+The poem is added to poems.txt, or the file that `--poems` names, as soon as the twelfth row departs, and the closing screen says whether that worked. If it didn't, or you leave early, the poem is saved as you leave. Leaving also prints it. The game won't start if it can't create that file, or open it for adding to.
 
 `--pace` is `sleeper`, `local` or `express`, and `--seed` repeats an evening.
 
@@ -49,11 +49,11 @@ Each of these says where its proof stops.
 - **The score.** A row that departs has a word in the poem exactly when its stopped letters spell a listed one. That word scores as described above, and any other row scores nothing. Which words rhyme is only tested.
 - **The trains.** The first comes after 1,800 ticks of play, and each later one takes 60 fewer. No tick counts on the welcome screen, in a pause or while a train crosses. That a `local` tick lasts 25 ms, which makes those 45 and 1.5 seconds, is only tested.
 - **The poem.** If it has a word, its text has every line, once and in order, in verses of four. Once the twelfth row has departed, its save is tried before the next frame. When the game ends, a finished word on the board is added, and either that whole text has been saved or the exit code is 1. No save follows one that succeeded, and the closing screen is told that the poem is saved exactly when it is. Every save comes before the screen is given back, and no try waits over 5 seconds for a locked file. The title, the total, which file it goes to, printing it, when the twelfth row's save gives up, that a failed save leaves nothing behind, and what the closing screen shows are only tested.
-- **Earlier poems.** The only way that the program changes a file is by Stet's call for adding to its end. A full disk, and two players who save at once, are only tested.
+- **Earlier poems.** The only way that the program changes a file is by Stet's call for adding to its end. The check at the start only opens it, or creates it empty. A full disk, and two players who save at once, are only tested.
 - **Crashes.** No bad index or arithmetic in the game's own code can crash it, short of a counter running out. One thing is checked at run time instead: that a crossing train has a line to show.
 
 ## What else is only tested
-- Reading a list and the command line.
+- Reading a list and the command line, and refusing a file of poems that can't be added to.
 - That Ctrl-Z or too small a terminal pauses the game, and that it doesn't rush after a stall.
 - The rest of the screen: the large letters, the verse, the help and the coming train.
 - That Ctrl-C, SIGINT, SIGTERM, SIGQUIT and a hangup end the game, and so save the poem, and that SIGTERM does so even if the terminal has frozen.

@@ -9,6 +9,15 @@ pub const lock_wait = 5s
 // How far the save that follows the last train has got.
 pub type SaveStatus = not_due | waiting(deadline: MonotonicTime) | saved | failed
 
+// Fails if the file can't be created or opened for adding to. It writes nothing and doesn't wait.
+// Saving an empty text wouldn't do, since that ends the file's last line.
+pub fn check(path: Path) {
+  _ = io.open_appender(path, wait: 0s) catch io.Error { reason: :busy | :not_file, .. } {
+    // A locked file, or a device such as /dev/null, only has to open.
+    _ = io.open_to_write(path, create: false)
+  }
+}
+
 pub fn save(path: Path, text: Str, wait: Duration) {
   claim before io.append_lines(_, bytes, _, _) { bytes == text.bytes + ['\n'] }
   claim succeeds == (io.append_lines returned _)

@@ -38,15 +38,17 @@ type Failure { message: LogLine }
 // How long the program has to finish after a signal such as SIGTERM.
 const time_to_stop = 10s
 
-// No file is ever changed except by adding to its end, so an earlier poem can't be overwritten.
-claim never uses files except [files.read, io.append_lines]
+// No file is ever changed except by adding to its end, so an earlier poem can't be overwritten. The
+// last two of these only open a file, and nothing may write through what they return.
+claim never uses files except [files.read, io.append_lines, io.open_appender, io.open_to_write]
+
+fn unusable_poems(e: io.Error) -> Failure {
+  Failure { message: "can't add to the file of poems: {e}. Choose another file with --poems" }
+}
 
 fn read_words(path: Path, poems: Path) -> WordList {
   bytes = io.read(path) catch e { fail Failure { message: "can't read the word list: {e}" } }
-  is_poem_file = io.is_same_file(path, poems) catch e {
-    fail Failure { message: "can't check the file of poems: {e}" }
-  }
-
+  is_poem_file = io.is_same_file(path, poems) catch e { fail unusable_poems(e) }
   if is_poem_file {
     fail Failure {
       message: "the poem would be saved in the word list, so choose another file with --poems",
@@ -147,6 +149,10 @@ fn main() -> u8 {
     words.built_in()
   }) catch e {
     return io.report(2, "departing: {e.message}")
+  }
+
+  book.check(poems) catch e {
+    return io.report(2, "departing: {unusable_poems(e).message}")
   }
 
   seed = options.seed else Random.bytes(8).load_le64(0)

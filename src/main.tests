@@ -416,7 +416,8 @@ test "a poem that can't be saved is printed, and the earlier ones are unharmed" 
 
 test "a failed save exits with 1 even if a signal ended the game" with scenarios {
   scenarios.run(main, autostart: false, () => {
-    game = catch_word("a", "--poems missing/book")
+    game = catch_word("a")
+    scenarios.set_disk_fault(:full)
     game.signal(each(:term, :int, :quit, :hup))
     expect game.wait_for_exit(5s) == 1
     expect game.terminal_output().contains("All stations to a")
@@ -438,7 +439,8 @@ test "an evening with no words saves nothing" with scenarios {
   scenarios.run(main, autostart: false, () => {
     game = start_game("")
     game.type_text("q")
-    expect game.wait_for_exit(1s) == 0 and read_file("poems.txt") is none
+    expect game.wait_for_exit(1s) == 0 and read_file("poems.txt") == ""
+    expect not game.terminal_output().contains("Saved")
   })
 }
 
@@ -490,6 +492,14 @@ fn start_and_leave(contents: [u8], is_locked: Bool) {
   expect screen(game).contains("Press Enter to begin")
   game.type_text("q")
   expect game.wait_for_exit(1s) == 0 and scenarios.read_file_bytes("poems.txt") == contents
+}
+
+test "the poem can be thrown away in /dev/null" with scenarios {
+  scenarios.run(main, autostart: false, () => {
+    game = catch_word("a", "--poems /dev/null")
+    game.type_text("q")
+    expect game.wait_for_exit(1s) == 0 and has_printed(game, poem_of_a)
+  })
 }
 
 test "the poem isn't saved into the word list" with scenarios {
