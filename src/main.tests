@@ -510,6 +510,25 @@ test "the poem isn't saved into the word list" with scenarios {
   })
 }
 
+test "q works again after a paste that never ends" with scenarios {
+  scenarios.run(main, autostart: false, () => {
+    game = catch_word("a")
+    game.type_text("\x1b[200~x q")
+    wait(3s)
+    expect game.exit_code() is none and screen(game).contains("Enter sends it")
+    game.type_text("q")
+    expect game.wait_for_exit(1s) == 0 and read_file("poems.txt") == poem_of_a
+  })
+}
+
+test "Ctrl-C leaves from inside a paste" with scenarios {
+  scenarios.run(main, autostart: false, () => {
+    game = catch_word("a")
+    game.type_text("\x1b[200~x q\x03")
+    expect game.wait_for_exit(100ms) == 130 and read_file("poems.txt") == poem_of_a
+  })
+}
+
 test "shrinking the terminal holds the game" with scenarios {
   scenarios.run(main, autostart: false, () => {
     game = start_game("")
