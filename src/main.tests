@@ -529,6 +529,71 @@ test "Ctrl-C leaves from inside a paste" with scenarios {
   })
 }
 
+table Fragment | text: Str {
+  paste_start  | "\x1b[200~"
+  paste_end    | "\x1b[201~"
+  half_a_mark  | "\x1b[20"
+  rest_of_mark | "0~"
+  escape       | "\x1b"
+  sequence     | "\x1b[1;"
+  command      | "\x1b]11;"
+  reply        | "\x1bP>|"
+}
+
+// As keys, these would end the game, stop it or catch another word.
+type OtherByte = u8 where it is not 'q' | 'Q' | 0x03 | 0x1a | ' '
+
+type Sent = fragment(Fragment) | byte(OtherByte) | long_paste | gap
+
+test "whatever the terminal has sent, Ctrl-C leaves at once, and q after 2 quiet seconds" (
+  sent: List<Sent>,
+  is_ctrl_c: Bool,
+) with scenarios {
+  set_time_limit(120s)
+  scenarios.run(main, autostart: false, () => {
+    game = catch_word("a")
+    game.type_text("\r\x1a")  // The word is sent, and the board is held.
+    wait(1s)
+    for item in sent {
+      match item {
+        :fragment(fragment) => game.type_text(fragment.text)
+        :byte(byte) => game.type_bytes([byte])
+        :long_paste => game.type_text("\x1b[200~" + "z".repeat(5000))
+        :gap => wait(100ms)
+      }
+    }
+
+    if not is_ctrl_c { wait(2200ms) }
+    game.type_text(if is_ctrl_c { "\x03" } else { "q" })
+    expect game.wait_for_exit(200ms) == if is_ctrl_c { 130 } else { 0 }
+    expect read_file("poems.txt") == poem_of_a
+  })
+}
+
+test "a paste is ignored for as long as it keeps coming, and keys work once it ends"
+    with scenarios {
+  scenarios.run(main, autostart: false, () => {
+    game = catch_word("a")
+    game.type_text("\x1b[200~")
+    for _ in 0..3 {
+      wait(1900ms)
+      game.type_text("x q\r")
+    }
+
+    expect game.exit_code() is none and screen(game).contains("Enter sends it")
+    game.type_text("\x1b[201~q")
+    expect game.wait_for_exit(100ms) == 0 and read_file("poems.txt") == poem_of_a
+  })
+}
+
+test "the keys before a Ctrl-C count, and those after it don't" with scenarios {
+  scenarios.run(main, autostart: false, () => {
+    game = catch_word("a")
+    game.type_text("x\x03 ")
+    expect game.wait_for_exit(100ms) == 130 and read_file("poems.txt") == ""
+  })
+}
+
 test "shrinking the terminal holds the game" with scenarios {
   scenarios.run(main, autostart: false, () => {
     game = start_game("")
