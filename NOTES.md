@@ -10,6 +10,7 @@
 4. Only a listed word scores, by its length and its rhyme, and a train never wipes a word that I've finished.
 5. My poem isn't lost when I leave, and neither checking the file nor saving ever harms an earlier poem.
 6. Once the game says that my poem is saved, it's in the file, whole and exactly once, however I leave.
+7. Whatever the terminal has sent, Ctrl-C leaves and keeps my poem.
 
 ## Other rules
 - A word starts in the first column. A row spells a word only if no flap beyond that word is stopped.
@@ -17,6 +18,7 @@
 - A catch acts on the last frame that the game sent, with no allowance for a slow connection.
 - The first train takes 45 seconds at the `local` pace, and each one after it takes 1.5 seconds less. No time passes while a train crosses the board.
 - No flap turns while a key is waiting. A flood of keys, under 5 ms apart, holds the board still, and it then makes up the time.
+- Pasted text is ignored, except that Ctrl-C leaves even inside a paste. A paste is over at its closing mark, or once nothing has arrived for 2 seconds.
 - Each train deals the eight speeds out afresh. The flaps keep their letters, and the brake goes back to the first column.
 - The game pauses at Ctrl-Z, or when the terminal is too small, even while a train is crossing. After a stop from outside, it carries on where it was.
 - A wiped row leaves its announcement trailing off in "...". A poem is named after its best word, and one with no words isn't saved, and nothing is said about saving it.

@@ -22,7 +22,7 @@ It needs a terminal of at least 72 by 24.
 | x or Backspace | lets every flap go |
 | p or Esc | pauses |
 | Ctrl-Z | pauses, and goes to the shell |
-| q | leaves, and saves the poem |
+| q or Ctrl-C | leaves, and saves the poem |
 
 A word starts in the first column, and you can catch its letters in any order. The next four letters fall toward each flap. A green capital can still make a word, and a pink one can make a rhyme.
 
@@ -55,6 +55,7 @@ Each of these says where its proof stops.
 ## What else is only tested
 - Reading a list and the command line, and refusing a file of poems that can't be added to.
 - That Ctrl-Z or too small a terminal pauses the game, and that it doesn't rush after a stall.
+- That a paste is ignored, that one with no end is over after 2 quiet seconds, and that Ctrl-C leaves whatever came before it.
 - The rest of the screen: the large letters, the verse, the help and the coming train.
 - That Ctrl-C, SIGINT, SIGTERM, SIGQUIT and a hangup end the game, and so save the poem, and that SIGTERM does so even if the terminal has frozen.
 

@@ -586,6 +586,21 @@ test "a paste is ignored for as long as it keeps coming, and keys work once it e
   })
 }
 
+test "a stop from outside doesn't turn the rest of a paste into keys" with scenarios {
+  scenarios.run(main, autostart: false, () => {
+    game = catch_word("a")
+    game.type_text("\x1b[200~")
+    wait(100ms)
+    game.signal(:stop)
+    wait(100ms)
+    game.type_text("xq\x1b[201~")
+    wait(3s)
+    game.signal(:cont)
+    wait(100ms)
+    expect game.exit_code() is none and screen(game).contains("Enter sends it")
+  })
+}
+
 test "the keys before a Ctrl-C count, and those after it don't" with scenarios {
   scenarios.run(main, autostart: false, () => {
     game = catch_word("a")

@@ -17,23 +17,42 @@ const read_size = 4096
 // Keys get this long even when a tick is overdue, so that a slow terminal can't shut them out.
 const min_wait = 5ms
 
+// A paste whose closing mark never comes is over once nothing has arrived for this long.
+const paste_timeout = 2s
+
+const ctrl_c: u8 = 3
+
 pub table Ending | exit_code: u8 {
   quit           | 0
   interrupted    | 130  // as a shell reports Ctrl-C
 }
 
-type Keyboard { parser: InputParser = InputParser(read_size), last_input: MonotonicTime }
+type Keyboard {
+  parser: InputParser = InputParser(read_size),
+  last_input: MonotonicTime,
+  has_read_ctrl_c: Bool = false,
+}
 
 type Input = event(tui.Event) | part_of_event | nothing | closed
 
 // Returns one event, waiting until something is typed or the wait is interrupted.
 fn Keyboard.next(edit self) -> Input {
   if @parser.next_without_alt() is some(event) { return :event(event) }
+  if @has_read_ctrl_c { return :event(:key(:char('c'), :ctrl)) }
+
+  // This is measured before the read, since more may arrive if the game is stopped during that.
+  was_quiet = Clock.monotonic() - @last_input >= paste_timeout
   match ScreenIo.read(read_size) {
     :bytes(bytes) => {
-      @parser.push(bytes)
+      // The parser never gets Ctrl-C, which it would take for part of an unfinished paste.
+      (keys, after_ctrl_c) = bytes.cut(ctrl_c)
+      @parser.push(keys)
+      @has_read_ctrl_c = after_ctrl_c is not none
       @last_input = Clock.monotonic()
       return if @parser.next_without_alt() is some(event) { :event(event) } else { :part_of_event }
+    }
+    :timed_out if was_quiet and @parser.bytes_to_end_paste() is not none => {
+      @parser = InputParser(read_size)
     }
     :timed_out | :canceled => {
       waited = Clock.monotonic() - @last_input
