@@ -619,6 +619,17 @@ test "shrinking the terminal holds the game" with scenarios {
   })
 }
 
+test "nothing is drawn beyond the thousandth row" with scenarios {
+  scenarios.run(main, autostart: false, () => {
+    game = start_game("")
+    game.resize(72, 3000)
+    wait(50ms)
+    game.type_text("q")
+    expect game.wait_for_exit(1s) == 0
+    expect has_printed(game, "\x1b[1000;1H") and not has_printed(game, "\x1b[1001;1H")
+  })
+}
+
 test "at the local pace the first train takes 45 seconds, and each later one 1.5 less" {
   var game = Evening(words.parse("sea").words, 1)
   for train in 0..12 {
