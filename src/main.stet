@@ -7,6 +7,7 @@ import cli
 import io
 import screen_io { ScreenIo }
 import terminal
+import extra/tui
 import ./app { App }
 import ./book
 import ./evening { Evening }
@@ -41,6 +42,9 @@ const time_to_stop = 10s
 // No file is ever changed except by adding to its end, so an earlier poem can't be overwritten. The
 // last two of these only open a file, and nothing may write through what they return.
 claim never uses files except [files.read, io.append_lines, io.open_appender, io.open_to_write]
+
+// Whatever size the terminal reports, no frame has over a million cells.
+claim before tui.Frame.new(size) { size.0 <= 1000 and size.1 <= 1000 }
 
 fn unusable_poems(e: io.Error) -> Failure {
   Failure { message: "can't add to the file of poems: {e}. Choose another file with --poems" }

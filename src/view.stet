@@ -17,6 +17,9 @@ const help_row = 23
 pub fn has_room(size: (Int, Int)) -> Bool { size.0 >= paint.columns and size.1 >= paint.rows }
 
 pub fn draw(state: App, size: (Int, Int)) -> Frame {
+  // The frame fills the terminal, up to 1,000 each way.
+  claim result.columns == size.0.clamp(0, 1000) and result.rows == size.1.clamp(0, 1000)
+
   var frame = paint.blank(size)
   if not has_room(size) {
     frame.put(0, 0, "The board needs {paint.columns} by {paint.rows}.", ink(cream))
