@@ -549,6 +549,8 @@ test "whatever the terminal has sent, Ctrl-C leaves at once, and q after 2 quiet
   sent: List<Sent>,
   is_ctrl_c: Bool,
 ) with scenarios {
+  // Otherwise each read takes some ms, and a long paste is still arriving during the quiet.
+  sim.set_max_delay(0ms)
   set_time_limit(120s)
   scenarios.run(main, autostart: false, () => {
     game = catch_word("a")
@@ -563,9 +565,9 @@ test "whatever the terminal has sent, Ctrl-C leaves at once, and q after 2 quiet
       }
     }
 
-    if not is_ctrl_c { wait(2200ms) }
+    if not is_ctrl_c { wait(2100ms) }
     game.type_text(if is_ctrl_c { "\x03" } else { "q" })
-    expect game.wait_for_exit(200ms) == if is_ctrl_c { 130 } else { 0 }
+    expect game.wait_for_exit(100ms) == if is_ctrl_c { 130 } else { 0 }
     expect read_file("poems.txt") == poem_of_a
   })
 }
