@@ -21,6 +21,7 @@
 - Pasted text is ignored, except that Ctrl-C leaves even inside a paste. A paste is over at its closing mark, or once nothing has arrived for 2 seconds.
 - Each train deals the eight speeds out afresh. The flaps keep their letters, and the brake goes back to the first column.
 - The game pauses at Ctrl-Z, or when the terminal is too small, even while a train is crossing. After a stop from outside, it carries on where it was.
+- A terminal's width or height above 1,000 is treated as 1,000.
 - A wiped row leaves its announcement trailing off in "...". A poem is named after its best word, and one with no words isn't saved, and nothing is said about saving it.
 - A finished word that's on the board when the player leaves goes into the poem.
 - A list is read without regard to case, and a repeated word keeps its first rhyme.

@@ -4,6 +4,9 @@ import extra/tui { Color, Frame, Style }
 pub const columns = 72
 pub const rows = 24
 
+// A terminal may report any size, and each cell of a frame takes memory.
+const max_side = 1000
+
 // The game paints its own background, so that it looks the same on a light terminal.
 const night: Color = :rgb(14, 16, 24)
 pub const slate: Color = :rgb(44, 48, 60)
@@ -18,7 +21,7 @@ pub fn ink(color: Color) -> Style { Style { color, background: night } }
 pub fn bold(color: Color) -> Style { Style { color, background: night, bold: true } }
 
 pub fn blank(size: (Int, Int)) -> Frame {
-  var frame = Frame(size)
+  var frame = Frame((min(size.0, max_side), min(size.1, max_side)))
   spaces = " ".repeat(frame.columns)
   for y in 0..frame.rows { frame.put(0, y, spaces, ink(cream)) }
   frame
