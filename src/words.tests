@@ -11,6 +11,16 @@ test "a line can name its words' sound, and a word keeps its first" {
     == "june/oon tune/oon moon/oon dune/une"
 }
 
+test "CR alone ends a comment" {
+  expect entries("owl # a bird\rhowl\rprowl\r") == "owl/owl howl/owl prowl/owl"
+}
+
+test "CR, CR LF and LF can be mixed, and each ends a rhyme's name" {
+  source = "oon: moon june # by ear\right: night kite\r\nowl\n"
+  expect entries(source) == "moon/oon june/oon night/ight kite/ight owl/owl"
+  expect parse(source).skipped == 0
+}
+
 test "entries that the board can't show are counted" {
   list = parse("platform platforms café don't 42 a")
   expect list.words.map(word => word.text) == ["platform", "a"] and list.skipped == 4
