@@ -70,7 +70,13 @@ table Entry | spelled: Str | word: Str? | guess: Str {
   accented  | "café"       | none       | ""
 }
 
-data ListLine { is_named: Bool, entries: List<Entry>, has_comment: Bool }
+table LineEnd | text: Str {
+  lf          | "\n"
+  cr_lf       | "\r\n"
+  cr          | "\r"
+}
+
+data ListLine { is_named: Bool, entries: List<Entry>, has_comment: Bool, end: LineEnd }
 
 test "a list has just the words that were written, each with its first sound" (
   lines: List<ListLine>,
@@ -89,7 +95,8 @@ test "a list has just the words that were written, each with its first sound" (
       }
     }
 
-    source.add(if line.has_comment { "# note: noon\r\n" } else { "\n" })
+    if line.has_comment { source.add("# note: noon") }
+    source.add(line.end.text)
   }
 
   expect entries(source) == sounds.map((word, sound) => "{word}/{sound}").join(" ")
