@@ -1,7 +1,7 @@
 # Notes
 
 ## Open questions
-- A list's lines end in LF or CR LF. With CR alone it's all one line, so a `#` hides the rest of it without a warning. Should CR end a line too?
+None.
 
 ## Rules that must always hold
 1. A flap only ever moves on to the next letter, from A to Z and round again. It never skips or goes back.
@@ -25,6 +25,7 @@
 - A wiped row leaves its announcement trailing off in "...". A poem is named after its best word, and one with no words isn't saved, and nothing is said about saving it.
 - A finished word that's on the board when the player leaves goes into the poem.
 - A list is read without regard to case, and a repeated word keeps its first rhyme.
+- CR, LF and CR LF each end a list's line, in any mixture, for comments and rhyme names alike.
 - A supplied list's rhymes are guessed from spelling, unless it names them.
 - A list that can't be read, has no playable word or is also the file of poems is refused, with exit code 2.
 - A file of poems that can't be created or opened for adding to is refused before the welcome screen, with exit code 2. The check may leave an empty file where there was none. A lock neither stops nor delays the start, and a full disk shows only as a failed save.

@@ -20,11 +20,14 @@ fn is_playable(text: Str) -> Bool {
   1 <= text.size <= row.width and text.bytes.all(byte => byte is 'a'..='z')
 }
 
+// CR LF then makes an empty line, which has no words.
+const line_ends = ascii_set("\r\n")
+
 // Reads words that are separated by spaces or lines. A line such as "oon: moon june" names the
 // sound of its words, and # begins a comment. A word that's repeated keeps its first sound.
 pub fn parse(source: Str) -> WordList {
   var words = List<Word>(), seen = Set<Text>(), skipped = 0
-  for line in source.trim_prefix("\u{feff}").lower_ascii().lines() {
+  for line in source.trim_prefix("\u{feff}").lower_ascii().split_in(line_ends) {
     (content, _) = line.cut('#')
     (before_colon, after_colon) = content.cut(':')
     named_sound = if after_colon is none { "" } else { before_colon.trim() }
