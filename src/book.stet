@@ -12,6 +12,8 @@ pub type SaveStatus = not_due | waiting(deadline: MonotonicTime) | saved | faile
 // Fails if the file can't be created or opened for adding to. It writes nothing and doesn't wait.
 // Saving an empty text wouldn't do, since that ends the file's last line.
 pub fn check(path: Path) {
+  claim never uses files except [io.open_appender, io.open_to_write]
+
   _ = io.open_appender(path, wait: 0s) catch io.Error { reason: :busy | :not_file, .. } {
     // A locked file, or a device such as /dev/null, only has to open.
     _ = io.open_to_write(path, create: false)

@@ -13,8 +13,8 @@ import ./book
 import ./evening { Evening }
 import ./play
 import ./row
-import ./words { WordList }
 import ./view
+import ./words { WordList }
 
 // Catch the flaps of a departure board on letters that make words.
 data Options {
@@ -89,7 +89,7 @@ fn end_evening(edit game: Evening, poems: Path, is_saved: Bool) {
   if not is_saved and game.poem.text() is some(text) { book.save(poems, text, book.lock_wait) }
 }
 
-// Plays the evening, and then saves and prints its poem. Returns the exit code.
+// Plays the evening, sees that its poem is saved, and prints it. Returns the exit code.
 fn play_on_screen(edit state: App, tick: Duration, poems: Path) -> u8 {
   var save_error: io.Error? = none
   (exit_code, received) = terminal.full_screen(time_to_stop, screen => {
