@@ -366,6 +366,25 @@ test "whatever fails, earlier poems stay, and one that's said to be saved is the
   })
 }
 
+const failed_sync_and_undo =
+  "error(Disk.sync_yielding, 1, failed(other)), error(Disk.truncate_and_reopen, 1, failed(other))"
+
+test "a poem that a failed save left in the file isn't added again, or said to be saved"
+    with scenarios {
+  scenarios.run(main, autostart: false, () => {
+    write_file("poems.txt", "old\n")
+    game = reach_last_train()
+    simulate(replay: failed_sync_and_undo, () => {
+      game.type_text(" \rq")
+      _ = game.wait_for_exit(1m)
+    })
+
+    expect read_file("poems.txt")?.count("(12 points)") == 1
+    expect game.exit_code() == 1 and has_printed(game, "\n\n(12 points)\n")
+    expect not has_printed(game, "Saved in")
+  })
+}
+
 test "two players who finish together both keep their poems" with scenarios {
   scenarios.run(main, autostart: false, () => {
     games = [reach_last_train(), reach_last_train()]
