@@ -30,6 +30,7 @@ None.
 - A list that can't be read, has no playable word or is also the file of poems is refused, with exit code 2.
 - A file of poems that can't be created or opened for adding to is refused before the welcome screen, with exit code 2. The check may leave an empty file where there was none. A lock neither stops nor delays the start, and a full disk shows only as a failed save.
 - The poem is saved as soon as the twelfth row departs, and the closing screen says whether it was. If that save fails, it's tried once more on leaving. An evening that's left early is saved on leaving.
+- If the twelfth row's save fails for a reason other than a lock, and the file has that very poem all the same, the try on leaving adds nothing and counts as failed. That keeps rule 6. If a failing disk left only part of the poem, the whole of it is added after that part.
 - SIGKILL or a power cut before the twelfth row departs loses that evening, as does a forced stop during a save.
 - If the save on leaving fails, the poem is still printed, and the exit code is 1, even if a signal ended the game.
 - A save waits 5 seconds for another program that has locked the file, and then counts as failed. During the twelfth row's wait the screen keeps moving and says that it's saving. q lets that wait finish first, while Ctrl-C or a signal goes straight to the try on leaving.

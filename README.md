@@ -48,7 +48,7 @@ Each of these says where its proof stops.
 - **The lights.** A letter is given a light and a capital exactly when some listed word fits it and every letter that's stopped, and that's never out of date. It's pink if such a word would rhyme, and otherwise green. A stopped flap is red exactly when no word fits. The count of words that fit is right, and any suggestion is a listed word that fits. That each letter, its color and the brake are drawn in the right place is only tested, and so are the colors while a train crosses.
 - **The score.** A row that departs has a word in the poem exactly when its stopped letters spell a listed one. That word scores as described above, and any other row scores nothing. Which words rhyme is only tested.
 - **The trains.** The first comes after 1,800 ticks of play, and each later one takes 60 fewer. No tick counts on the welcome screen, in a pause or while a train crosses. That a `local` tick lasts 25 ms, which makes those 45 and 1.5 seconds, is only tested.
-- **The poem.** If it has a word, its text has every line, once and in order, in verses of four. Once the twelfth row has departed, its save is tried before the next frame. When the game ends, a finished word on the board is added, and either that whole text has been saved or the exit code is 1. No save follows one that succeeded, and the closing screen is told that the poem is saved exactly when it is. Every save comes before the screen is given back, and each try's wait for a locked file has a limit. The title, the total, which file it goes to, printing it, when the twelfth row's save gives up, that a failed save leaves nothing behind, and what the closing screen shows are only tested.
+- **The poem.** If it has a word, its text has every line, once and in order, in verses of four. Once the twelfth row has departed, its save is tried before the next frame. When the game ends, a finished word on the board is added, and either that whole text has been saved or the exit code is 1. No save follows one that succeeded, and the closing screen is told that the poem is saved exactly when it is. Every save comes before the screen is given back, and each try's wait for a locked file has a limit. The title, the total, which file it goes to, printing it, when the twelfth row's save gives up, that the try after a failed save doesn't repeat the poem, and what the closing screen shows are only tested.
 - **Earlier poems.** The only way that the program changes a file is by Stet's call for adding to its end. The check at the start only opens it, or creates it empty. A full disk, and two players who save at once, are only tested.
 - **A huge terminal.** No frame is over 1,000 wide or high, whatever size the terminal reports.
 - **Crashes.** No bad index or arithmetic in the game's own code can crash it, short of a counter running out. One thing is checked at run time instead: that a crossing train has a line to show.

@@ -7,7 +7,7 @@ import ./evening { Evening }
 pub const lock_wait = 5s
 
 // How far the save that follows the last train has got.
-pub type SaveStatus = not_due | waiting(deadline: MonotonicTime) | saved | failed
+pub type SaveStatus = not_due | waiting(deadline: MonotonicTime) | saved | failed(io.Error)
 
 // Fails if the file can't be created or opened for adding to. It writes nothing and doesn't wait.
 // Saving an empty text wouldn't do, since that ends the file's last line.
@@ -31,13 +31,21 @@ pub fn save(path: Path, text: Str, wait: Duration) {
 // Saves the poem if the last train has gone. The wait for a locked file is spread over many calls,
 // so that the screen and Ctrl-C still work meanwhile.
 pub fn save_if_due(path: Path, game: Evening, status: SaveStatus) -> SaveStatus {
-  if not game.is_over() or status is :saved | :failed { return status }
+  if not game.is_over() or status is :saved | :failed(_) { return status }
   text = game.poem.text() else return :not_due
   now = Clock.monotonic()
   deadline = if status is :waiting(time) { time } else { now + lock_wait }
   save(path, text, wait: 0s) catch e {
-    return if e.reason is :busy and now < deadline { :waiting(deadline) } else { :failed }
+    return if e.reason is :busy and now < deadline { :waiting(deadline) } else { :failed(e) }
   }
 
   :saved
+}
+
+// A save that fails is undone, unless that fails too or another program has replaced the file. What
+// it leaves can't be trusted to last, and saving again would repeat it.
+pub fn was_left_behind(path: Path, text: Str, failure: io.Error) -> Bool {
+  failure.reason is not :busy
+    and io.stat(path)?.kind == :file
+    and io.read(path).contains(text.trim_end())
 }

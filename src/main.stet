@@ -9,7 +9,7 @@ import screen_io { ScreenIo }
 import terminal
 import extra/tui
 import ./app { App }
-import ./book
+import ./book { SaveStatus }
 import ./evening { Evening }
 import ./play
 import ./row
@@ -73,7 +73,7 @@ spec fn is_kept(game: Evening) -> Bool {
   game.is_over() and game.poem.text() is some(text) and book.save(text: text) returned _
 }
 
-fn end_evening(edit game: Evening, poems: Path, is_saved: Bool) {
+fn end_evening(edit game: Evening, poems: Path, save: SaveStatus) {
   // A finished word that's still on the board goes into the poem, and then all of that is saved.
   claim if (old game).has_word_to_send() {
     evening.has_departed(old game, game)
@@ -81,12 +81,15 @@ fn end_evening(edit game: Evening, poems: Path, is_saved: Bool) {
     identical(game.poem, old game.poem)
   }
 
-  claim if succeeds and not is_saved and game.poem.text() is some(text) {
+  claim if succeeds and save is not :saved and game.poem.text() is some(text) {
     book.save(text: text) returned _
   }
 
   game.send()
-  if not is_saved and game.poem.text() is some(text) { book.save(poems, text, book.lock_wait) }
+  if save is :saved { return }
+  text = game.poem.text() else return
+  if save is :failed(e) and book.was_left_behind(poems, text, e) { fail e }
+  book.save(poems, text, book.lock_wait)
 }
 
 // Plays the evening, sees that its poem is saved, and prints it. Returns the exit code.
@@ -94,9 +97,7 @@ fn play_on_screen(edit state: App, tick: Duration, poems: Path) -> u8 {
   var save_error: io.Error? = none
   (exit_code, received) = terminal.full_screen(time_to_stop, screen => {
     ending = with ScreenIo = screen.io() { play.run(edit state, tick, poems) }
-    end_evening(edit state.evening, poems, is_saved: state.save is :saved) catch e {
-      save_error = e
-    }
+    end_evening(edit state.evening, poems, state.save) catch e { save_error = e }
 
     ending.exit_code
   }) catch e {
@@ -118,8 +119,8 @@ fn play_on_screen(edit state: App, tick: Duration, poems: Path) -> u8 {
 fn main() -> u8 {
   // However the game ends, the poem is kept, and only once.
   claim after play.run(_, _, _) returned _ { end_evening called }
-  claim before end_evening(game, _, is_saved) {
-    if is_saved { is_kept(game) }
+  claim before end_evening(game, _, save) {
+    if save is :saved { is_kept(game) }
   }
 
   claim before io.append_lines(_, _, _, _) { io.append_lines never returned _ }

@@ -361,7 +361,13 @@ test "whatever fails, earlier poems stay, and one that's said to be saved is the
     scenarios.power_loss()
     added = read_file("poems.txt")?.strip_prefix("old\n") else panic("an earlier poem was harmed")
     if has_printed(game, "Saved in") {
-      expect added.lines().size == 19 and has_printed(game, "{added}Saved in")
+      whole = added.lines().last_items(19).join("\n") + "\n"
+      expect whole.starts_with("The 18:05 to") and has_printed(game, "{whole}Saved in")
+
+      // A write that stopped partway, and couldn't be undone, leaves the poem's beginning first.
+      expect added.strip_suffix(whole) is some(torn)
+        and whole.starts_with(torn.trim_end())
+        and torn.trim_end() != whole.trim_end()
     }
   })
 }
@@ -377,9 +383,9 @@ test "a poem that a failed save left in the file isn't added again, or said to b
     simulate(replay: failed_sync_and_undo, () => {
       game.type_text(" \rq")
       _ = game.wait_for_exit(1m)
+      expect read_file("poems.txt")?.count("(12 points)") == 1
     })
 
-    expect read_file("poems.txt")?.count("(12 points)") == 1
     expect game.exit_code() == 1 and has_printed(game, "\n\n(12 points)\n")
     expect not has_printed(game, "Saved in")
   })

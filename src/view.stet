@@ -111,7 +111,7 @@ fn draw_closing(edit frame: Frame, finished: Poem, save: SaveStatus) {
     :not_due => {}
     :waiting(_) => centered(edit frame, save_row, "Saving the poem...", ink(gray))
     :saved => centered(edit frame, save_row, "The poem is saved.", bold(green))
-    :failed => {
+    :failed(_) => {
       centered(edit frame, save_row, "The poem isn't saved yet. Leaving tries again.", bold(red))
     }
   }
