@@ -11,6 +11,9 @@ None.
 5. My poem isn't lost when I leave, and neither checking the file nor saving ever harms an earlier poem.
 6. Once the game says that my poem is saved, it's in the file, whole and exactly once, however I leave.
 7. Whatever the terminal has sent, Ctrl-C leaves and keeps my poem.
+8. A poem is called kept, and gets its bonus once, exactly when it's complete, no word repeats, and its lines rhyme just where their scheme letters match. Free verse has no scheme, and is never called kept.
+9. A letter is pink exactly when some listed word fits it and every stopped letter, and would score double on this line.
+10. In every form, my poem is saved whole and once, however I leave.
 
 ## Other rules
 - A word starts in the first column. A row spells a word only if no flap beyond that word is stopped.
@@ -24,13 +27,16 @@ None.
 - A terminal's width or height above 1,000 is treated as 1,000.
 - A wiped row leaves its announcement trailing off in "...". A poem is named after its best word, and one with no words isn't saved, and nothing is said about saving it.
 - A finished word that's on the board when the player leaves goes into the poem.
+- A word that broke the form is in the poem all the same, so it can't answer later. It can still set another letter's rhyme.
+- The words that could answer a rhyme are the listed ones that have it and aren't in the poem. They're counted whatever flaps are stopped, and even if the scheme letter has no later line.
+- Enter, Space or p on the welcome screen fixes the form for the evening. Keys don't change it while the terminal is too small.
 - A list is read without regard to case, and a repeated word keeps its first rhyme.
 - CR, LF and CR LF each end a list's line, in any mixture, for comments and rhyme names alike.
 - A supplied list's rhymes are guessed from spelling, unless it names them.
 - A list that can't be read, has no playable word or is also the file of poems is refused, with exit code 2.
 - A file of poems that can't be created or opened for adding to is refused before the welcome screen, with exit code 2. The check may leave an empty file where there was none. A lock neither stops nor delays the start, and a full disk shows only as a failed save.
-- The poem is saved as soon as the twelfth row departs, and the closing screen says whether it was. If that save fails, it's tried once more on leaving. An evening that's left early is saved on leaving.
-- If the twelfth row's save fails for a reason other than a lock, and the file has that very poem all the same, the try on leaving adds nothing and counts as failed. That keeps rule 6. If a failing disk left only part of the poem, the whole of it is added after that part.
-- SIGKILL or a power cut before the twelfth row departs loses that evening, as does a forced stop during a save.
+- The poem is saved as soon as the last row departs, and the closing screen says whether it was. If that save fails, it's tried once more on leaving. An evening that's left early is saved on leaving.
+- If the last row's save fails for a reason other than a lock, and the file has that very poem all the same, the try on leaving adds nothing and counts as failed. That keeps rule 6. If a failing disk left only part of the poem, the whole of it is added after that part.
+- SIGKILL or a power cut before the last row departs loses that evening, as does a forced stop during a save.
 - If the save on leaving fails, the poem is still printed, and the exit code is 1, even if a signal ended the game.
-- A save waits 5 seconds for another program that has locked the file, and then counts as failed. During the twelfth row's wait the screen keeps moving and says that it's saving. q lets that wait finish first, while Ctrl-C or a signal goes straight to the try on leaving.
+- A save waits 5 seconds for another program that has locked the file, and then counts as failed. During the last row's wait the screen keeps moving and says that it's saving. q lets that wait finish first, while Ctrl-C or a signal goes straight to the try on leaving.
