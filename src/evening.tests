@@ -86,3 +86,56 @@ test "each train deals the same speeds out afresh" {
 
   expect deals.size == 12
 }
+
+pub const rhyming_list = """
+  oon: moon june soon spoon
+  ight: night kite light
+  ain: rain train lane
+  ee: sea tree key
+  ar: star far
+  ell: bell shell
+  old: gold cold
+  inge: orange
+  """
+
+// These answers were recorded before the game had forms.
+test "a seed gives the free verse that it always has" {
+  var game = evening_with(rhyming_list, 5), deals = List<Text>()
+  for word in ["moon", "june", "soon", "spoon"] {
+    letters = game.row.flaps.map(flap => "{Char(flap.letter)}{flap.period}").join(" ")
+    deals.push("{letters}: {game.outlook.others[..3].join(" ")}")
+    catch_letters(edit game, word)
+    game.send()
+  }
+
+  expect deals == [
+    "h9 p12 q15 v13 n10 u14 n16 v11: shell gold moon",
+    "m11 o14 o12 n16 s13 i9 w15 v10: gold moon train",
+    "j14 u9 n16 e11 t12 h15 q13 l10: moon train rain",
+    "s11 o13 o14 n10 x9 z16 q12 a15: train rain june",
+  ]
+  expect game.poem.lines.map(line => line.points) == [16, 32, 32, 50]
+  expect game.poem.text()?.ends_with(" spoon\n\n(130 points)\n") == true
+  while not game.is_over() { game.depart() }
+  expect game.poem.text() == """
+    The 19:38 to Spoon
+
+    The guard is whistling moon
+    The rails are humming june
+    In the quiet car, only soon
+    The night mail carries spoon
+
+    Running late, by way of...
+    A ticket, one way, to...
+    Beyond the signals...
+    Stand well back from the...
+
+    Under the clock I wait for...
+    No smoking, and no...
+    Through the window...
+    This service terminates at...
+
+    (130 points)
+
+    """
+}
