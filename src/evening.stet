@@ -1,9 +1,10 @@
 // One evening's game: a row for each train, and the poem that they leave behind.
 import random
+import ./forms { Form }
 import ./hints { Outlook }
 import ./poem { Poem }
 import ./row { Letter, Period, Row, Stops, width }
-import ./timetable { train_count }
+import ./timetable
 import ./words { Word }
 
 // No two columns spin at the same speed. They're dealt out afresh for each train.
@@ -19,7 +20,7 @@ pub type Evening {
   announcements: List<Text>,
   rng: random.Rng,
 }
-  claim @announcements.size == train_count and @poem.lines.size <= train_count
+  claim @announcements.size == forms.max_lines - 1 and @poem.lines.size <= @poem.form.line_count
 
   // What's worked out from the stopped letters is never out of date.
   claim @outlook == hints.outlook(@list, @row.stops(), @poem)
@@ -43,7 +44,7 @@ spec fn writes_fairly(list: [Word], stops: Stops, before: Poem, after: Poem) -> 
   }
 }
 
-pub fn Evening.new(take list: List<Word>, seed: u64) -> Evening {
+pub fn Evening.new(take list: List<Word>, seed: u64, form: Form) -> Evening {
   claim is_permutation(result.list, old list)
 
   var rng = random.new(seed)
@@ -54,8 +55,8 @@ pub fn Evening.new(take list: List<Word>, seed: u64) -> Evening {
 
   // Suggestions are taken in the list's order.
   rng.shuffle(edit list)
-  outlook = hints.outlook(list, first_row.stops(), Poem())
-  Evening { list, row: first_row, poem: Poem(), outlook, ticks_waited: 0, announcements, rng }
+  outlook = hints.outlook(list, first_row.stops(), Poem(form))
+  Evening { list, row: first_row, poem: Poem(form), outlook, ticks_waited: 0, announcements, rng }
 }
 
 fn shuffled_periods(edit rng: random.Rng) -> [Period; width] {
@@ -67,11 +68,12 @@ fn shuffled_periods(edit rng: random.Rng) -> [Period; width] {
 // Which train is coming, from 0.
 pub fn Evening.train(self) -> Size { @poem.lines.size }
 
-pub fn Evening.is_over(self) -> Bool { @train() >= train_count }
+pub fn Evening.is_over(self) -> Bool { @train() >= @poem.form.line_count }
 
 pub fn Evening.announcement(self) -> Str {
   require not @is_over()
 
+  if @train() == @poem.form.line_count - 1 { return timetable.last_announcement }
   @announcements[@train()]
 }
 
@@ -140,7 +142,7 @@ fn Evening.depart(edit self) {
   require not @is_over()
   claim has_departed(old self, self)
 
-  @poem.add(@announcements[@train()], @outlook.spelled)
+  @poem.add(copy @announcement(), @outlook.spelled)
   @row.wipe(shuffled_periods(edit @rng))
   @ticks_waited = 0
   @outlook = hints.outlook(@list, @row.stops(), @poem)

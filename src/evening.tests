@@ -1,4 +1,6 @@
-pub fn evening_with(list: Str, seed: u64 = 1) -> Evening { Evening(words.parse(list).words, seed) }
+pub fn evening_with(list: Str, seed: u64 = 1, form: Form = :free) -> Evening {
+  Evening(words.parse(list).words, seed, form)
+}
 
 // Catches these letters, waiting for each to come round. A dot leaves its flap alone.
 pub fn catch_letters(edit game: Evening, pattern: Str) {
@@ -58,21 +60,24 @@ test "letting go of a bad catch lights the letters again" {
   expect game.outlook.useful.has(1, 'e')
 }
 
-test "each of twelve trains has its own speeds and announcement" (seed: u16) {
-  var game = evening_with("sea", seed)
+test "each of a form's trains has its own speeds and announcement" (seed: u16) {
+  (form, trains): (Form, Size) =
+    each((:free, 12), (:limerick, 5), (:ballad, 12), (:terza, 11), (:sonnet, 14))
+  var game = evening_with("sea", seed, form)
   while not game.is_over() {
     expect Set.of(game.row.flaps.map(flap => flap.period)).size == width
     game.depart()
   }
 
   game.tick()
-  expect game.train() == 12 and Set.of(game.poem.lines.map(line => line.opening)).size == 12
-  expect game.poem.lines[11].opening == "This service terminates at"
+  expect game.train() == trains
+  expect Set.of(game.poem.lines.map(line => line.opening)).size == trains
+  expect game.poem.lines[trains - 1].opening == "This service terminates at"
 }
 
 test "every letter comes round twice, even for the last train" {
   slowest_lap = 26 * (periods.max() else panic("there are periods"))
-  expect 2 * slowest_lap < timetable.ticks_for(train_count - 1)
+  expect 2 * slowest_lap < timetable.ticks_for(forms.max_lines - 1)
 }
 
 test "each train deals the same speeds out afresh" {

@@ -1,7 +1,6 @@
 // Which words a row can still become, and which letters lead to them.
 import ./poem { Poem }
 import ./row { Column, Letter, Stops, width }
-import ./timetable { train_count }
 import ./words { Word }
 
 // A set of letters for each column.
@@ -135,6 +134,7 @@ pub fn outlook(list: [Word], stops: Stops, so_far: Poem) -> Outlook {
 
 // Each train's search starts at another part of the list, so that it suggests other words.
 fn other_ideas(list: [Word], stops: Stops, so_far: Poem) -> List<Text> {
+  train_count = so_far.form.line_count
   start = list.size / train_count * (so_far.lines.size % train_count)
   var ideas = List<Text>()
   for offset in 0..list.size {

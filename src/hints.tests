@@ -1,3 +1,5 @@
+import ./forms { Form }
+
 // Reads a row such as "s.a", in which a dot is a flap that's spinning.
 pub fn stops_of(pattern: Str) -> Stops {
   var stops: Stops = [none; width]
@@ -40,7 +42,7 @@ test "a row spells a word only when it has all of its letters and no others" {
 
 test "the words that still fit are counted, and the rhymes are set apart" {
   list = words.parse("moon soon spoon noon sea tea").words
-  var so_far = Poem()
+  var so_far = Poem(:free)
   so_far.add("All stations to", list[0])
   seen = outlook(list, stops_of("s"), so_far)
   expect seen.fit_count == 3 and seen.rhymes == ["soon", "spoon"] and seen.others == ["sea"]
@@ -50,11 +52,12 @@ test "the words that still fit are counted, and the rhymes are set apart" {
 
 test "each train suggests other words from a long list" {
   list = words.built_in().words
-  var so_far = Poem(), suggested = Set<Text>()
-  for _ in 0..train_count {
+  form = each(Form.all)
+  var so_far = Poem(form), suggested = Set<Text>()
+  for _ in 0..form.line_count {
     suggested.extend(outlook(list, stops_of(""), so_far).others)
     so_far.add("All stations to", none)
   }
 
-  expect suggested.size == train_count * max_ideas
+  expect suggested.size == form.line_count * max_ideas
 }

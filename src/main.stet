@@ -161,6 +161,6 @@ fn main() -> u8 {
   }
 
   seed = options.seed else Random.bytes(8).load_le64(0)
-  var state = App { evening: Evening(list.words, seed), skipped_words: list.skipped }
+  var state = App { evening: Evening(list.words, seed, :free), skipped_words: list.skipped }
   play_on_screen(edit state, options.pace.tick, poems)
 }

@@ -5,6 +5,7 @@ import extra/tui
 import server/scenarios {
   HostProcess, becomes_true, read_file, run_command, start_command, wait, write_file,
 }
+import ./forms { Form }
 
 fn screen(game: HostProcess) -> Text {
   var pane = tui.Pane.new(80, 24, 0)
@@ -658,8 +659,9 @@ test "nothing is drawn beyond the thousandth row" with scenarios {
 }
 
 test "at the local pace the first train takes 45 seconds, and each later one 1.5 less" {
-  var game = Evening(words.parse("sea").words, 1)
-  for train in 0..12 {
+  form = each(Form.all)
+  var game = Evening(words.parse("sea").words, 1, form)
+  for train in 0..form.line_count {
     var waited = 0s
     while game.train() == train {
       game.tick()

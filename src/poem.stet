@@ -1,8 +1,7 @@
 // The evening's poem, and what its words score.
+import ./forms { Form }
 import ./row
 import ./words { Word }
-
-pub const verse_size = 4
 
 // The most is for a rhyme that fills the row.
 pub type Points = Int where 0 <= it <= 2 * row.width * row.width
@@ -10,19 +9,19 @@ pub type Points = Int where 0 <= it <= 2 * row.width * row.width
 // Each train's announcement opens a line, and its row ends it. A row that was wiped has no word.
 pub data Line { opening: Text, word: Word?, points: Points }
 
-pub type Poem { pub readonly lines: List<Line> = [] }
+pub type Poem { pub readonly form: Form, pub readonly lines: List<Line> = [] }
   // A line that's been written is never changed or lost.
-  claim every method { (old @lines).is_prefix_of(@lines) }
+  claim every method { (old @lines).is_prefix_of(@lines) and @form == old @form }
 
   // Every word scores something, so the best line has a word if any line does.
   claim every line in @lines { (line.points > 0) == (line.word is not none) }
 
-pub fn Poem.new() -> Poem { Poem {} }
+pub fn Poem.new(form: Form) -> Poem { Poem { form } }
 
 pub fn Poem.score(self) -> Int { @lines.sum(line => line.points) }
 
 // The lines so far of the verse that the next line belongs to.
-pub fn Poem.verse(self) -> [Line] { @lines[@lines.size - @lines.size % verse_size..] }
+pub fn Poem.verse(self) -> [Line] { @lines[@form.verse_start(@lines.size)..] }
 
 pub spec fn rhymes_in(lines: [Line], word: Word) -> Bool {
   is_new = every line in lines { line.word?.text != word.text }
@@ -58,7 +57,7 @@ pub fn Poem.add(edit self, opening: Str, word: Word?) {
 // The station's clock as the train for this line departs.
 pub fn departure_time(line: Size) -> Text {
   minutes = 18 * 60 + 5 + 31 * line
-  "{minutes / 60}:{(minutes % 60).zero_pad(2)}"
+  "{(minutes / 60 % 24).zero_pad(2)}:{(minutes % 60).zero_pad(2)}"
 }
 
 pub spec fn wording(line: Line) -> [u8] {
@@ -79,11 +78,12 @@ pub fn Poem.title(self) -> Text? {
   "The {departure_time(best)} to {word.text[..1].upper_ascii()}{word.text[1..]}"
 }
 
-// Every line, once and in order, with a blank line before each verse of four.
-pub spec fn set_out(lines: [Line]) -> [u8] {
+// Every line, once and in order, with a blank line before each verse.
+pub spec fn set_out(form: Form, lines: [Line]) -> [u8] {
   last = lines.last() else return []
   earlier = lines[..lines.size - 1]
-  set_out(earlier) + (if earlier.size % 4 == 0 { ['\n'] } else { [] }) + wording(last) + ['\n']
+  gap = if earlier.size % form.verse_size == 0 { "\n" } else { "" }
+  set_out(form, earlier) + gap.bytes + wording(last) + ['\n']
 }
 
 // Returns the poem as it's saved, or none if it has no words.
@@ -92,26 +92,16 @@ pub fn Poem.text(self) -> Text? {
   claim if result is some(text) {
     total = @score().with_noun("point", "points")
     @title() is some(title)
-      and text.bytes == "{title}\n".bytes + set_out(@lines) + "\n({total})\n".bytes
+      and text.bytes == "{title}\n".bytes + set_out(@form, @lines) + "\n({total})\n".bytes
   }
 
   var text = "{try @title()}\n"
   spec heading = text.bytes
-  spec var done = 0
-  for verse in @lines.chunks(verse_size) {
-    invariant 0 <= done <= @lines.size and (done % 4 == 0 or done == @lines.size)
-    invariant _rest.remaining() == @lines[done..].chunks(verse_size).remaining()
-    invariant text.bytes == heading + set_out(@lines[..done])
+  for at, line in @lines {
+    invariant text.bytes == heading + set_out(@form, @lines[..at])
 
-    text.add("\n")
-    for at, line in verse {
-      invariant text.bytes
-        == heading + set_out(@lines[..done + at]) + if at == 0 { ['\n'] } else { [] }
-
-      text.add("{line.text()}\n")
-    }
-
-    spec done += verse.size
+    if at == @form.verse_start(at) { text.add("\n") }
+    text.add("{line.text()}\n")
   }
 
   text + "\n({@score().with_noun("point", "points")})\n"

@@ -1,6 +1,6 @@
 // A dash stands for a row that was wiped.
-fn poem_of(rows: Str) -> Poem {
-  var poem = Poem()
+fn poem_of(rows: Str, form: Form = :free) -> Poem {
+  var poem = Poem(form)
   for entry in rows.words() {
     poem.add("Change here for", words.parse(entry).words.first())
   }
@@ -76,4 +76,16 @@ test "there's no poem without a word" { expect poem_of(each("", "- -")).text() i
 test "a wiped row trails off without its comma" {
   expect Line { opening: "Through the window,", word: none, points: 0 }.text()
     == "Through the window..."
+}
+
+test "each form is set out in its own verses" {
+  (form, sizes): (Form, List<Int>) =
+    each((:limerick, [5]), (:ballad, [4, 4, 4]), (:terza, [3, 3, 3, 2]), (:sonnet, [4, 4, 4, 2]))
+  text = poem_of("moon ".repeat(form.line_count), form).text() else panic("it has words")
+  expect text.split_text("\n\n").map(verse => verse.lines().size) == [1] + sizes + [1]
+}
+
+test "the station's clock passes midnight, in a title too" {
+  expect poem_of("- ".repeat(12) + "gold sea", :sonnet).title() == "The 00:17 to Gold"
+  expect poem_of("- ".repeat(13) + "gold", :sonnet).title() == "The 00:48 to Gold"
 }

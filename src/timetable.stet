@@ -1,7 +1,6 @@
 // The evening's trains: how long each takes to come, and how it's announced.
 import random
-
-pub const train_count = 12
+import ./forms { Form }
 
 pub fn ticks_for(train: Size) -> Int {
   // At the usual 25 ms a tick, the first train takes 45 seconds, and each later one 1.5 less.
@@ -41,9 +40,18 @@ const openings: List<Text> = [
   "The tunnel swallows the",
 ]
 
-// Returns an announcement for each train, with no two alike.
-pub fn announcements(edit rng: random.Rng) -> List<Text> {
-  claim result.size == train_count
+pub const last_announcement = "This service terminates at"
 
-  rng.sample(openings, train_count - 1) + ["This service terminates at"]
+// Returns enough announcements for every train but the last, in any form, with no two alike.
+pub fn announcements(edit rng: random.Rng) -> List<Text> {
+  claim result.size == forms.max_lines - 1
+
+  // Those that free verse doesn't need are drawn from a copy, so that they change no seed's
+  // evening.
+  first = rng.sample(openings, Form.free.line_count - 1)
+  var spare = copy rng
+  first + spare.sample(
+    openings.filter(opening => not first.has(opening)),
+    forms.max_lines - Form.free.line_count,
+  )
 }

@@ -5,8 +5,8 @@ import ./board_view
 import ./book { SaveStatus }
 import ./evening { Evening }
 import ./paint { amber, bold, centered, cream, gray, green, ink, pink, red, slate }
-import ./poem { Line, Poem }
-import ./timetable { train_count }
+import ./poem { Poem }
+import ./timetable
 
 const margin = 4
 const status_row = 17
@@ -56,6 +56,7 @@ fn draw_welcome(edit frame: Frame, game: Evening, skipped_words: Int) {
   board_view.draw_sign(edit frame, 2, "poems")
   centered(edit frame, 7, "N O W   D E P A R T I N G", bold(amber))
   for y, line in instructions.lines() { frame.put(margin, 10 + y, line, ink(cream)) }
+  train_count = game.poem.form.line_count
   tonight = "Tonight: {train_count} trains and {game.list.size.with_noun("word", "words")}"
   centered(edit frame, 19, tonight, ink(gray))
   if skipped_words > 0 {
@@ -69,7 +70,7 @@ fn draw_welcome(edit frame: Frame, game: Evening, skipped_words: Int) {
 fn draw_game(edit frame: Frame, game: Evening, is_paused: Bool) {
   require not game.is_over()
 
-  draw_header(edit frame, game.train(), game.poem.score())
+  draw_header(edit frame, game.poem, game.train())
   draw_verse(edit frame, game)
   board_view.draw(edit frame, game)
   if is_paused {
@@ -86,8 +87,8 @@ fn draw_game(edit frame: Frame, game: Evening, is_paused: Bool) {
 fn draw_crossing(edit frame: Frame, game: Evening, train: Crossing) {
   lines = game.poem.lines
   last = Size.of(lines.size - 1) else panic("a train crosses only after it has written a line")
-  draw_header(edit frame, last, game.poem.score())
-  for index in last - last % poem.verse_size..=last { draw_line(edit frame, index, lines[index]) }
+  draw_header(edit frame, game.poem, last)
+  for index in game.poem.form.verse_start(last)..=last { draw_line(edit frame, game.poem, index) }
 
   cargo = if lines[last].word is some(word) { word.text.upper_ascii() } else { "" }
   board_view.draw_crossing(edit frame, train, cargo)
@@ -119,14 +120,17 @@ fn draw_closing(edit frame: Frame, finished: Poem, save: SaveStatus) {
   centered(edit frame, help_row, "All change, please. Press q to leave.", ink(gray))
 }
 
-fn draw_header(edit frame: Frame, train: Size, score: Int) {
+fn draw_header(edit frame: Frame, so_far: Poem, train: Size) {
   frame.put(margin, 0, "POEMS NOW DEPARTING", bold(amber))
-  progress = "Train {train + 1} of {train_count}   Score {score}"
+  progress = "Train {train + 1} of {so_far.form.line_count}   Score {so_far.score()}"
   frame.put(paint.columns - margin - 1 - progress.size, 0, progress, ink(cream))
 }
 
-fn draw_line(edit frame: Frame, index: Size, line: Line) {
-  y = 2 + index % poem.verse_size
+fn draw_line(edit frame: Frame, so_far: Poem, index: Size) {
+  require index < so_far.lines.size
+
+  line = so_far.lines[index]
+  y = 2 + index % so_far.form.verse_size
   frame.put(margin, y, "{poem.departure_time(index)}  {line.text()}", ink(gray))
   points = if line.word is none { "wiped" } else { "+{line.points}" }
   frame.put(paint.columns - margin - 1 - points.size, y, points, ink(gray))
@@ -137,7 +141,7 @@ fn draw_verse(edit frame: Frame, game: Evening) {
   require not game.is_over()
 
   verse = game.poem.verse()
-  for at, line in verse { draw_line(edit frame, game.train() - verse.size + at, line) }
+  for index in game.train() - verse.size..game.train() { draw_line(edit frame, game.poem, index) }
 
   opening = "{poem.departure_time(game.train())}  {game.announcement()} "
   caught = game.row.stops().map(stop => {

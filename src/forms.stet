@@ -1,0 +1,15 @@
+// The forms that a poem can take.
+
+// Each line has a train. A scheme has a letter for each line, and the last verse may be short.
+pub table Form | line_count: Size | verse_size: Size | scheme: Str {
+  free         | 12               | 4                | ""
+  limerick     | 5                | 5                | "AABBA"
+  ballad       | 12               | 4                | "ABABCDCDEFEF"
+  terza        | 11               | 3                | "ABABCBCDCDD"
+  sonnet       | 14               | 4                | "ABABCDCDEFEFGG"
+}
+
+pub const max_lines = 14
+
+// The first line of the verse that this line is in.
+pub fn Form.verse_start(self, line: Size) -> Size { line - line % @verse_size }
