@@ -51,7 +51,7 @@ spec fn makes_word(game: Evening, column: Column, letter: Letter) -> Bool {
 
 spec fn makes_rhyme(game: Evening, column: Column, letter: Letter) -> Bool {
   any word in game.list {
-    leads_to(word, game, column, letter) and poem.rhymes_in(game.poem.lines, word)
+    leads_to(word, game, column, letter) and poem.doubles(game.poem, word)
   }
 }
 

@@ -13,3 +13,9 @@ pub const max_lines = 14
 
 // The first line of the verse that this line is in.
 pub fn Form.verse_start(self, line: Size) -> Size { line - line % @verse_size }
+
+// Free verse has no letters, and neither has a line past the form's last.
+pub fn Form.letter(self, line: Int) -> u8? { @scheme.get(line) }
+
+// What keeping the form earns.
+pub fn Form.bonus(self) -> Int { 10 * @line_count }

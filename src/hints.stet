@@ -106,7 +106,7 @@ pub fn outlook(list: [Word], stops: Stops, so_far: Poem) -> Outlook {
     result.rhyming.has(column, letter) == any word in list {
       has_letter(word.text, column, letter)
         and agrees_with(word.text, stops)
-        and poem.rhymes_in(so_far.lines, word)
+        and poem.doubles(so_far, word)
     }
   }
 
@@ -114,14 +114,14 @@ pub fn outlook(list: [Word], stops: Stops, so_far: Poem) -> Outlook {
   claim result.fit_count == list.count(word => agrees_with(word.text, stops))
   claim every idea in result.rhymes {
     agrees_with(idea, stops)
-      and any word in list { word.text == idea and poem.rhymes_in(so_far.lines, word) }
+      and any word in list { word.text == idea and poem.doubles(so_far, word) }
   }
 
   claim every idea in result.others {
     agrees_with(idea, stops) and any word in list { word.text == idea }
   }
 
-  rhymes = list.filter(word => so_far.would_rhyme(word) and fits(word.text, stops))
+  rhymes = list.filter(word => so_far.would_double(word) and fits(word.text, stops))
   Outlook {
     useful: useful_letters(list, stops),
     spelled: spelled_word(list, stops),
@@ -139,7 +139,7 @@ fn other_ideas(list: [Word], stops: Stops, so_far: Poem) -> List<Text> {
   var ideas = List<Text>()
   for offset in 0..list.size {
     word = list[(start + offset) % list.size]
-    if fits(word.text, stops) and not so_far.would_rhyme(word) { ideas.push(word.text) }
+    if fits(word.text, stops) and not so_far.would_double(word) { ideas.push(word.text) }
     if ideas.size == max_ideas { break }
   }
 

@@ -69,7 +69,7 @@ fn read_words(path: Path, poems: Path) -> WordList {
 }
 
 // No more can be added to the poem, and all of it is in the file.
-spec fn is_kept(game: Evening) -> Bool {
+spec fn is_saved(game: Evening) -> Bool {
   game.is_over() and game.poem.text() is some(text) and book.save(text: text) returned _
 }
 
@@ -117,17 +117,17 @@ fn play_on_screen(edit state: App, tick: Duration, poems: Path) -> u8 {
 }
 
 fn main() -> u8 {
-  // However the game ends, the poem is kept, and only once.
+  // However the game ends, the poem is saved, and only once.
   claim after play.run(_, _, _) returned _ { end_evening called }
   claim before end_evening(game, _, save) {
-    if save is :saved { is_kept(game) }
+    if save is :saved { is_saved(game) }
   }
 
   claim before io.append_lines(_, _, _, _) { io.append_lines never returned _ }
 
   // The screen is told that the poem is saved exactly when it is.
   claim before view.draw(shown, _) {
-    if shown.save is :saved { is_kept(shown.evening) } else { io.append_lines never returned _ }
+    if shown.save is :saved { is_saved(shown.evening) } else { io.append_lines never returned _ }
   }
 
   // The save of a finished poem begins before the next frame, so it waits for no key or terminal.

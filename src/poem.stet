@@ -6,8 +6,11 @@ import ./words { Word }
 // The most is for a rhyme that fills the row.
 pub type Points = Int where 0 <= it <= 2 * row.width * row.width
 
+// What a line does for its form. In free verse a rhyme answers, and any other line is plain.
+pub type Role = sets | answers | breaks | plain
+
 // Each train's announcement opens a line, and its row ends it. A row that was wiped has no word.
-pub data Line { opening: Text, word: Word?, points: Points }
+pub data Line { opening: Text, word: Word?, role: Role, points: Points }
 
 pub type Poem { pub readonly form: Form, pub readonly lines: List<Line> = [] }
   // A line that's been written is never changed or lost.
@@ -18,40 +21,106 @@ pub type Poem { pub readonly form: Form, pub readonly lines: List<Line> = [] }
 
 pub fn Poem.new(form: Form) -> Poem { Poem { form } }
 
-pub fn Poem.score(self) -> Int { @lines.sum(line => line.points) }
+pub fn Poem.is_broken(self) -> Bool { @lines.any(line => line.role is :breaks) }
+
+pub fn Poem.is_kept(self) -> Bool {
+  @form is not :free and @lines.size == @form.line_count and not @is_broken()
+}
+
+pub fn Poem.score(self) -> Int {
+  claim result == @lines.sum(line => line.points) + if @is_kept() { 10 * @lines.size } else { 0 }
+
+  @lines.sum(line => line.points) + if @is_kept() { @form.bonus() } else { 0 }
+}
 
 // The lines so far of the verse that the next line belongs to.
 pub fn Poem.verse(self) -> [Line] { @lines[@form.verse_start(@lines.size)..] }
 
-pub spec fn rhymes_in(lines: [Line], word: Word) -> Bool {
-  is_new = every line in lines { line.word?.text != word.text }
-  is_new and any at in 0..lines.size {
-    at / 4 == lines.size / 4 and lines[at].word?.sound == word.sound
+// The word that set the next line's rhyme, if one has.
+pub fn Poem.word_to_answer(self) -> read Word? {
+  for at, line in @lines {
+    if line.role is :sets and @form.letter(at) == @form.letter(@lines.size) { return line.word }
+  }
+
+  none
+}
+
+fn Poem.has_word(self, word: Word) -> Bool {
+  @lines.any(line => line.word is some(other) and other.text == word.text)
+}
+
+fn has_rhyme(lines: [Line], word: Word) -> Bool {
+  lines.any(line => line.word is some(other) and other.sound == word.sound)
+}
+
+// `setter` needn't be in the poem yet.
+pub fn Poem.could_answer(self, setter: Word, word: Word) -> Bool {
+  word.sound == setter.sound and word.text != setter.text and not @has_word(word)
+}
+
+pub spec fn is_new(lines: [Line], word: Word) -> Bool {
+  every line in lines { line.word?.text != word.text }
+}
+
+// The word is new to the poem. In free verse it rhymes with a word of its verse, and in any other
+// form with the word that set its letter's rhyme.
+pub spec fn doubles(so_far: Poem, word: Word) -> Bool {
+  next = so_far.lines.size
+  is_new(so_far.lines, word) and any at in 0..next {
+    so_far.lines[at].word?.sound == word.sound
+      and if so_far.form is :free {
+        at / 4 == next / 4
+      } else {
+        so_far.lines[at].role is :sets and so_far.form.letter(at) == so_far.form.letter(next)
+      }
   }
 }
 
-// A word rhymes if it's new to the poem, and ends on the same sound as a word of its verse.
-pub fn Poem.would_rhyme(self, word: Word) -> Bool {
-  claim result == rhymes_in(@lines, word)
+pub fn Poem.would_double(self, word: Word) -> Bool {
+  claim result == doubles(self, word)
 
-  @verse().any(line => line.word is some(other) and other.sound == word.sound)
-    and not @lines.any(line => line.word is some(other) and other.text == word.text)
+  if @form is :free { return has_rhyme(@verse(), word) and not @has_word(word) }
+  @word_to_answer() is some(setter) and @could_answer(setter, word)
+}
+
+// What this word would do on the next line.
+pub fn Poem.role_of(self, word: Word) -> Role {
+  claim (result is :answers) == doubles(self, word)
+
+  // A word sets a rhyme if its letter has none, and no other letter has this one.
+  claim (result is :sets)
+    == (@form is not :free and every at, line in @lines {
+      if line.role is :sets {
+        @form.letter(at) != @form.letter(@lines.size) and line.word?.sound != word.sound
+      }
+    })
+
+  if @would_double(word) { return :answers }
+  if @form is :free { return :plain }
+  is_taken = @lines.any(line => line.role is :sets and line.word?.sound == word.sound)
+  if is_taken or @word_to_answer() is not none { :breaks } else { :sets }
 }
 
 pub fn Poem.points_for(self, word: Word) -> Points {
-  claim result == word.text.size * word.text.size * if rhymes_in(@lines, word) { 2 } else { 1 }
+  claim result == word.text.size * word.text.size * if doubles(self, word) { 2 } else { 1 }
 
   by_length = word.text.size * word.text.size
-  if @would_rhyme(word) { 2 * by_length } else { by_length }
+  if @would_double(word) { 2 * by_length } else { by_length }
 }
 
 pub fn Poem.add(edit self, opening: Str, word: Word?) {
   claim @lines.size == old @lines.size + 1 and @lines[old @lines.size].word == word
   claim @lines[old @lines.size].points
     == if word is some(found) { (old self).points_for(found) } else { 0 }
+  claim if word is some(found) { @lines[old @lines.size].role == (old self).role_of(found) }
 
-  points = if word is some(finished) { @points_for(finished) } else { 0 }
-  @lines.push(Line { opening, word, points })
+  @lines.push(
+    if word is some(finished) {
+      Line { opening, word, role: @role_of(finished), points: @points_for(finished) }
+    } else {
+      Line { opening, word, role: if @form is :free { :plain } else { :breaks }, points: 0 }
+    }
+  )
 }
 
 // The station's clock as the train for this line departs.
@@ -86,13 +155,18 @@ pub spec fn set_out(form: Form, lines: [Line]) -> [u8] {
   set_out(form, earlier) + gap.bytes + wording(last) + ['\n']
 }
 
+fn Poem.total(self) -> Text {
+  points = @score().with_noun("point", "points")
+  if @form is :free { return points }
+  if @is_kept() { "{@form.name}, kept, {points}" } else { "{@form.name}, {points}" }
+}
+
 // Returns the poem as it's saved, or none if it has no words.
 pub fn Poem.text(self) -> Text? {
   claim (result is none) == every line in @lines { line.word is none }
   claim if result is some(text) {
-    total = @score().with_noun("point", "points")
     @title() is some(title)
-      and text.bytes == "{title}\n".bytes + set_out(@form, @lines) + "\n({total})\n".bytes
+      and text.bytes == "{title}\n".bytes + set_out(@form, @lines) + "\n({@total()})\n".bytes
   }
 
   var text = "{try @title()}\n"
@@ -104,5 +178,5 @@ pub fn Poem.text(self) -> Text? {
     text.add("{line.text()}\n")
   }
 
-  text + "\n({@score().with_noun("point", "points")})\n"
+  text + "\n({@total()})\n"
 }

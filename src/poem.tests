@@ -1,8 +1,11 @@
+import ./evening { rhyming_list }
+
 // A dash stands for a row that was wiped.
 fn poem_of(rows: Str, form: Form = :free) -> Poem {
   var poem = Poem(form)
+  list = words.parse("{rhyming_list}\n{rows}").words
   for entry in rows.words() {
-    poem.add("Change here for", words.parse(entry).words.first())
+    poem.add("Change here for", list.first_where(word => word.text == entry))
   }
 
   poem
@@ -74,7 +77,7 @@ test "of two best words, the earlier names the poem" {
 test "there's no poem without a word" { expect poem_of(each("", "- -")).text() is none }
 
 test "a wiped row trails off without its comma" {
-  expect Line { opening: "Through the window,", word: none, points: 0 }.text()
+  expect Line { opening: "Through the window,", word: none, role: :plain, points: 0 }.text()
     == "Through the window..."
 }
 
@@ -88,4 +91,78 @@ test "each form is set out in its own verses" {
 test "the station's clock passes midnight, in a title too" {
   expect poem_of("- ".repeat(12) + "gold sea", :sonnet).title() == "The 00:17 to Gold"
   expect poem_of("- ".repeat(13) + "gold", :sonnet).title() == "The 00:48 to Gold"
+}
+
+fn Poem.summary(self) -> Text {
+  @lines.map(line => "{line.role.name} {line.points}").join(", ")
+}
+
+pub const ballad = "moon night spoon kite rain star train far sea bell tree shell"
+pub const terza = "moon night june kite rain light train sea lane tree key"
+
+test "a ballad that's kept earns a bonus, which has no part in its title" {
+  kept = poem_of(ballad, :ballad)
+  expect kept.lines.map(line => line.points) == [16, 25, 50, 32, 16, 16, 50, 18, 9, 16, 32, 50]
+  expect kept.title() == "The 19:07 to Spoon"
+  expect kept.text()?.ends_with(" shell\n\n(ballad, kept, 450 points)\n") == true
+}
+
+test "a word that breaks the form sets nothing, and isn't doubled" {
+  broken = poem_of("moon june night kite soon light spoon", :ballad)
+  expect broken.summary()
+    == "sets 16, breaks 16, breaks 25, sets 16, breaks 16, breaks 25, breaks 25"
+  expect broken.total() == "ballad, 139 points"
+}
+
+test "a limerick isn't kept if a word repeats, or if it's unfinished" {
+  expect poem_of("moon june night kite spoon", :limerick).total() == "limerick, kept, 205 points"
+  expect poem_of("moon june night kite moon", :limerick).total() == "limerick, 121 points"
+  expect poem_of("moon june night kite", :limerick).total() == "limerick, 105 points"
+}
+
+test "a wiped row breaks the form, and later lines still set and answer" {
+  broken = poem_of("- moon orange star june", :limerick)
+  expect broken.summary() == "breaks 0, sets 16, sets 36, breaks 16, answers 32"
+  expect broken.total() == "limerick, 100 points"
+}
+
+test "a letter's rhyme lasts into later verses" {
+  kept = poem_of(terza, :terza)
+  expect kept.lines.map(line => line.points) == [16, 25, 32, 32, 16, 50, 50, 9, 32, 32, 18]
+  expect kept.total() == "terza, kept, 422 points"
+}
+
+test "a word that broke the form can set a rhyme later, but can't answer one" {
+  expect poem_of("moon night night kite", :limerick).summary()
+    == "sets 16, breaks 25, sets 25, answers 32"
+  expect poem_of("moon night kite night", :limerick).summary()
+    == "sets 16, breaks 25, sets 16, breaks 25"
+}
+
+test "with any one row changed, a poem is kept just if it rhymes by its scheme with no repeats" {
+  (form, scheme, rows): (Form, Str, Text) = each(
+    (:limerick, "AABBA", "moon june night kite spoon"),
+    (:ballad, "ABABCDCDEFEF", ballad),
+    (:terza, "ABABCBCDCDD", terza),
+    (:sonnet, "ABABCDCDEFEFGG", "{ballad} gold cold"),
+  )
+  for changed in 0..scheme.size {
+    for entry in rhyming_list.replace(":", "").words().list() + ["-"] {
+      var entries = rows.words().list()
+      entries[changed] = entry
+      written = poem_of(entries.join(" "), form)
+      var should_keep = entry != "-" and Set.of(entries.map(text => "{text}")).size == scheme.size
+      for a, first in written.lines {
+        for b, second in written.lines {
+          if (first.word?.sound == second.word?.sound) != (scheme[a] == scheme[b]) {
+            should_keep = false
+          }
+        }
+      }
+
+      bonus = written.score() - written.lines.sum(line => line.points)
+      expect written.total().contains("kept") == should_keep
+      expect bonus == if should_keep { 10 * scheme.size } else { 0 }
+    }
+  }
 }

@@ -154,7 +154,7 @@ fn draw_verse(edit frame: Frame, game: Evening) {
 
 fn draw_status(edit frame: Frame, game: Evening) {
   if game.outlook.spelled is some(word) {
-    rhyme = if game.poem.would_rhyme(word) { ", and it rhymes" } else { "" }
+    rhyme = if game.poem.would_double(word) { ", and it rhymes" } else { "" }
     text = "{word.text.upper_ascii()}{rhyme}! Enter sends it for {game.poem.points_for(word)}."
     centered(edit frame, status_row, text, bold(green))
   } else if game.outlook.fit_count == 0 {
