@@ -1,4 +1,4 @@
-import ./evening { catch_letters, evening_with }
+import ./evening { catch_letters, evening_with, rhyming_list }
 import ./reading { Cell, cells, letter_on_flap }
 
 fn board(game: Evening) -> Frame {
@@ -81,6 +81,20 @@ test "every column shows its own letters in their colors, all the way round the 
       }
     }
   }
+}
+
+test "in a form, only the letters of an answer are pink" {
+  var game = evening_with(rhyming_list, form: :terza)
+  for word in ["moon", "night", "june"] {
+    catch_letters(edit game, word)
+    game.send()
+  }
+
+  (color, letters) = each((pink, "kl"), (green, "bcfgjmnorst"))
+  expect alphabet
+      .filter(letter => letter_style(game, 0, letter).color == color)
+      .map(letter => Char(letter))
+    == letters.char_list()
 }
 
 fn places_of(symbol: Char, line: [Cell]) -> List<Int> {

@@ -95,13 +95,15 @@ pub data Outlook {
   fit_count: Size,
   rhymes: List<Text>,
   others: List<Text>,
+  // How many listed words could answer this line's rhyme or, if that isn't set, the spelled word.
+  answer_count: Size,
 }
 
 pub fn outlook(list: [Word], stops: Stops, so_far: Poem) -> Outlook {
   claim result.useful == useful_letters(list, stops)
   claim result.spelled == spelled_word(list, stops)
 
-  // A letter leads to a rhyme exactly when one of the words that make it useful would rhyme.
+  // A letter leads to a rhyme exactly when one of the words that make it useful would double.
   claim every column: Column, letter: Letter {
     result.rhyming.has(column, letter) == any word in list {
       has_letter(word.text, column, letter)
@@ -121,15 +123,29 @@ pub fn outlook(list: [Word], stops: Stops, so_far: Poem) -> Outlook {
     agrees_with(idea, stops) and any word in list { word.text == idea }
   }
 
+  // The player is told that no answer is left exactly when none is.
+  claim if so_far.word_to_answer() is not none {
+    (result.answer_count == 0) == every word in list { not poem.doubles(so_far, word) }
+  }
+
+  spelled = spelled_word(list, stops)
   rhymes = list.filter(word => so_far.would_double(word) and fits(word.text, stops))
   Outlook {
     useful: useful_letters(list, stops),
-    spelled: spelled_word(list, stops),
+    spelled,
     rhyming: useful_letters(rhymes, stops),
     fit_count: list.count(word => fits(word.text, stops)),
     rhymes: rhymes.first_items(max_ideas).map(word => "{word.text}"),
     others: other_ideas(list, stops, so_far),
+    answer_count: count_answers(list, so_far, spelled),
   }
+}
+
+fn count_answers(list: [Word], so_far: Poem, spelled: Word?) -> Size {
+  if so_far.form is :free { return 0 }
+  earlier: Word? = so_far.word_to_answer()
+  setter = (earlier else spelled) else return 0
+  list.count(word => so_far.could_answer(setter, word))
 }
 
 // Each train's search starts at another part of the list, so that it suggests other words.

@@ -4,11 +4,14 @@ import ./app { App, Crossing }
 import ./board_view
 import ./book { SaveStatus }
 import ./evening { Evening }
+import ./forms { Form }
 import ./paint { amber, bold, centered, cream, gray, green, ink, pink, red, slate }
 import ./poem { Poem }
 import ./timetable
+import ./words { Word }
 
 const margin = 4
+const form_row = 1
 const status_row = 17
 const save_row = 21
 const track_row = 22
@@ -71,6 +74,7 @@ fn draw_game(edit frame: Frame, game: Evening, is_paused: Bool) {
   require not game.is_over()
 
   draw_header(edit frame, game.poem, game.train())
+  draw_word_to_answer(edit frame, game)
   draw_verse(edit frame, game)
   board_view.draw(edit frame, game)
   if is_paused {
@@ -123,17 +127,43 @@ fn draw_closing(edit frame: Frame, finished: Poem, save: SaveStatus) {
 fn draw_header(edit frame: Frame, so_far: Poem, train: Size) {
   frame.put(margin, 0, "POEMS NOW DEPARTING", bold(amber))
   progress = "Train {train + 1} of {so_far.form.line_count}   Score {so_far.score()}"
-  frame.put(paint.columns - margin - 1 - progress.size, 0, progress, ink(cream))
+  right_aligned(edit frame, 0, progress, ink(cream))
+  if so_far.form is :free { return }
+  state = if so_far.is_broken() { "broken" } else if so_far.is_kept() { "kept" } else { "unbroken" }
+  color = if so_far.is_broken() { red } else { green }
+  frame.put(margin, form_row, "The {so_far.form.name} is {state}.", ink(color))
+}
+
+fn right_aligned(edit frame: Frame, y: Int, text: Str, style: tui.Style) {
+  frame.put(paint.columns - margin - 1 - text.size, y, text, style)
+}
+
+fn draw_word_to_answer(edit frame: Frame, game: Evening) {
+  setter = game.poem.word_to_answer() else return
+  name = setter.text.upper_ascii()
+  if game.outlook.answer_count == 0 {
+    right_aligned(edit frame, form_row, "No answer to {name} is left.", bold(red))
+  } else {
+    right_aligned(edit frame, form_row, "Rhyme with {name}.", bold(amber))
+  }
+}
+
+fn verse_row(form: Form, line: Size) -> Int { 2 + line % form.verse_size }
+
+fn draw_scheme_letter(edit frame: Frame, form: Form, line: Size) {
+  letter = form.letter(line) else return
+  frame.put(margin - 2, verse_row(form, line), "{Char(letter)}", bold(amber))
 }
 
 fn draw_line(edit frame: Frame, so_far: Poem, index: Size) {
   require index < so_far.lines.size
 
   line = so_far.lines[index]
-  y = 2 + index % so_far.form.verse_size
+  y = verse_row(so_far.form, index)
+  draw_scheme_letter(edit frame, so_far.form, index)
   frame.put(margin, y, "{poem.departure_time(index)}  {line.text()}", ink(gray))
   points = if line.word is none { "wiped" } else { "+{line.points}" }
-  frame.put(paint.columns - margin - 1 - points.size, y, points, ink(gray))
+  right_aligned(edit frame, y, points, ink(gray))
 }
 
 // The verse so far, and then the line that's being caught.
@@ -148,15 +178,15 @@ fn draw_verse(edit frame: Frame, game: Evening) {
     if stop is some(letter) { "{Char(letter.upper_ascii())}" } else { "·" }
   })
 
-  frame.put(margin, 2 + verse.size, opening, ink(cream))
-  frame.put(margin + opening.size, 2 + verse.size, caught.join(""), bold(amber))
+  y = verse_row(game.poem.form, game.train())
+  draw_scheme_letter(edit frame, game.poem.form, game.train())
+  frame.put(margin, y, opening, ink(cream))
+  frame.put(margin + opening.size, y, caught.join(""), bold(amber))
 }
 
 fn draw_status(edit frame: Frame, game: Evening) {
   if game.outlook.spelled is some(word) {
-    rhyme = if game.poem.would_double(word) { ", and it rhymes" } else { "" }
-    text = "{word.text.upper_ascii()}{rhyme}! Enter sends it for {game.poem.points_for(word)}."
-    centered(edit frame, status_row, text, bold(green))
+    draw_finished_word(edit frame, game, word)
   } else if game.outlook.fit_count == 0 {
     centered(
       edit frame,
@@ -175,6 +205,28 @@ fn draw_status(edit frame: Frame, game: Evening) {
 
   draw_ideas(edit frame, status_row + 1, "Rhymes:", game.outlook.rhymes, pink)
   draw_ideas(edit frame, status_row + 2, " Ideas:", game.outlook.others, cream)
+}
+
+fn draw_finished_word(edit frame: Frame, game: Evening, word: Word) {
+  role = game.poem.role_of(word)
+  effect = match role {
+    :plain => ""
+    :answers if game.poem.form is :free => ", and it rhymes"
+    :answers => " answers the rhyme"
+    :sets => " sets a rhyme"
+    :breaks => " breaks the form"
+  }
+
+  text = "{word.text.upper_ascii()}{effect}! Enter sends it for {game.poem.points_for(word)}."
+  centered(edit frame, status_row, text, bold(if role is :breaks { red } else { green }))
+
+  // This row is free, since a line whose rhyme isn't set has no rhymes to suggest.
+  if role is :sets {
+    count = game.outlook.answer_count
+    answers = if count == 0 { "No word" } else { count.with_noun("word", "words") }
+    color = if count == 0 { red } else { cream }
+    centered(edit frame, status_row + 1, "{answers} could answer it.", ink(color))
+  }
 }
 
 // Shows as many of the words as there's room for.

@@ -1,5 +1,5 @@
 import ./app { playing, run_for }
-import ./evening { catch_letters }
+import ./evening { catch_letters, evening_with, rhyming_list }
 import ./paint
 import ./reading { cells, flap_style, letter_on_flap }
 
@@ -199,7 +199,7 @@ test "a stopped flap is amber if a word fits and red if none does, until the tra
   seed: u8,
 ) {
   list = "a be cab deaf egg fig hijack klaxon moon purest quiz vow wry oxygen stardust"
-  var state = App { evening: evening.evening_with(list, seed), scene: :playing }
+  var state = App { evening: evening_with(list, seed), scene: :playing }
   for is_caught in caught {
     if is_caught { state.press(:char(' ')) }
     state.press(:right)
@@ -220,4 +220,107 @@ test "a stopped flap is amber if a word fits and red if none does, until the tra
       }
     }
   }
+}
+
+// Sends each word, and waits for its train to cross. A dash lets a row be wiped.
+fn send(edit state: App, rows: Str) {
+  for word in rows.words() {
+    if word == "-" {
+      run_for(edit state, state.evening.ticks_left())
+    } else {
+      catch_letters(edit state.evening, word)
+      state.press(:enter)
+    }
+
+    run_for(edit state, app.crossing_ticks + 1)
+  }
+}
+
+fn after_sending(form: Form, rows: Str) -> App {
+  var state = App { evening: evening_with(rhyming_list, 5, form), scene: :playing }
+  send(edit state, rows)
+  state
+}
+
+// What the screen would say if this word were finished, leaving out the suggestions.
+fn verdict(take state: App, word: Str) -> Text {
+  catch_letters(edit state.evening, word)
+  plain_lines(state)[17..19]
+    .filter(line => line != "" and not line.starts_with("Rhymes:"))
+    .join(" ")
+}
+
+fn has_pink(state: App) -> Bool {
+  draw(state, (72, 24)).runs().any(line => line.any(run => run.style.color == paint.pink))
+}
+
+test "a finished word says whether it would set, answer or break, and what it would score" {
+  var state = after_sending(:ballad, ""), verdicts = List<Text>()
+  for word in "moon june night kite soon light spoon".words() {
+    verdicts.push(verdict(state, word))
+    send(edit state, word)
+    expect plain_lines(state)[1]
+      .starts_with("The ballad is {if word == "moon" { "un" } else { "" }}broken.")
+  }
+
+  expect verdicts == [
+    "MOON sets a rhyme! Enter sends it for 16. 3 words could answer it.",
+    "JUNE breaks the form! Enter sends it for 16.",
+    "NIGHT breaks the form! Enter sends it for 25.",
+    "KITE sets a rhyme! Enter sends it for 16. 1 word could answer it.",
+    "SOON breaks the form! Enter sends it for 16.",
+    "LIGHT breaks the form! Enter sends it for 25.",
+    "SPOON breaks the form! Enter sends it for 25.",
+  ]
+  expect verdict(after_sending(:ballad, "moon night"), "spoon")
+    == "SPOON answers the rhyme! Enter sends it for 50."
+}
+
+test "nothing is pink on a line whose rhyme isn't set" {
+  expect not has_pink(after_sending(:ballad, "moon"))
+  expect has_pink(after_sending(:ballad, "moon night"))
+}
+
+test "the screen warns of a rhyme that nothing can answer" {
+  var state = after_sending(:limerick, "- moon")
+  expect verdict(state, "orange")
+    == "ORANGE sets a rhyme! Enter sends it for 36. No word could answer it."
+  send(edit state, "orange")
+  expect plain_lines(state)[1] == "The limerick is broken. No answer to ORANGE is left."
+  expect not has_pink(state)
+}
+
+test "a rhyme runs out when its words are used, and not when the stopped flaps fit none" {
+  var state = after_sending(:limerick, "star")
+  catch_letters(edit state.evening, "orange")
+  expect plain_lines(state)[1] == "The limerick is unbroken. Rhyme with STAR."
+  expect plain_lines(after_sending(:limerick, "star far sea key"))[1]
+    == "The limerick is unbroken. No answer to STAR is left."
+}
+
+test "a rhyme from an earlier verse is named, and only its answers are suggested" {
+  state = after_sending(:terza, "moon night june")
+  expect plain_lines(state)[..4] == [
+    "POEMS NOW DEPARTING Train 4 of 11 Score 73",
+    "The terza is unbroken. Rhyme with NIGHT.",
+    "B 19:38 The night mail carries ········",
+    "",
+  ]
+  expect plain_lines(state)[18].words().list().sorted() == ["Rhymes:", "kite", "light"]
+}
+
+test "a limerick's five lines are shown with their letters, in play and as the last train crosses" {
+  var state = after_sending(:limerick, "moon june night kite")
+  verse: List<Text> = [
+    "A 18:05 The guard is whistling moon +16",
+    "A 18:36 The rails are humming june +32",
+    "B 19:07 In the quiet car, only night +25",
+    "B 19:38 The night mail carries kite +32",
+  ]
+  expect plain_lines(state)[2..7] == verse + ["A 20:09 This service terminates at ········"]
+  catch_letters(edit state.evening, "spoon")
+  state.press(:enter)
+  expect plain_lines(state)[..2]
+    == ["POEMS NOW DEPARTING Train 5 of 5 Score 205", "The limerick is kept."]
+  expect plain_lines(state)[2..7] == verse + ["A 20:09 This service terminates at spoon +50"]
 }
