@@ -13,7 +13,6 @@ import ./words { Word }
 const margin = 4
 const form_row = 1
 const status_row = 17
-const save_row = 21
 const track_row = 22
 const help_row = 23
 
@@ -107,11 +106,19 @@ fn draw_crossing(edit frame: Frame, game: Evening, train: Crossing) {
 fn draw_closing(edit frame: Frame, finished: Poem, save: SaveStatus) {
   text = finished.text() else "The last train has gone, and not a word was caught."
   lines = text.lines()
-  top = (help_row - lines.size) / 2
+  height = lines.size + if finished.is_kept() { 1 } else { 0 }
+  top = (help_row - height) / 2
   for y, line in lines {
     centered(edit frame, top + y, line, if y == 0 { bold(amber) } else { ink(cream) })
   }
 
+  if finished.is_kept() {
+    bonus = "That includes a bonus of {finished.form.bonus()} for keeping the form."
+    centered(edit frame, top + lines.size, bonus, bold(amber))
+  }
+
+  // A sonnet leaves no room for a blank row above the help.
+  save_row = max(help_row - 2, top + height)
   match save {
     :not_due => {}
     :waiting(_) => centered(edit frame, save_row, "Saving the poem...", ink(gray))

@@ -1,6 +1,7 @@
 import ./app { playing, run_for }
 import ./evening { catch_letters, evening_with, rhyming_list }
 import ./paint
+import ./poem { ballad, terza }
 import ./reading { cells, flap_style, letter_on_flap }
 
 fn screen(state: App) -> Text { draw(state, (72, 24)).text() }
@@ -323,4 +324,27 @@ test "a limerick's five lines are shown with their letters, in play and as the l
   expect plain_lines(state)[..2]
     == ["POEMS NOW DEPARTING Train 5 of 5 Score 205", "The limerick is kept."]
   expect plain_lines(state)[2..7] == verse + ["A 20:09 This service terminates at spoon +50"]
+}
+
+test "the closing screen has room for the whole poem, any bonus and the save" {
+  (form, rows, total, bonus): (Form, Text, Str, Int?) = each(
+    (:limerick, "moon june night kite spoon", "(limerick, kept, 205 points)", 50),
+    (:limerick, "- moon orange star june", "(limerick, 100 points)", none),
+    (:ballad, ballad, "(ballad, kept, 450 points)", 120),
+    (:terza, terza, "(terza, kept, 422 points)", 110),
+    (:sonnet, "{ballad} gold cold", "(sonnet, kept, 518 points)", 140),
+    (:sonnet, "{ballad} gold -", "(sonnet, 346 points)", none),
+  )
+  state = App { ..after_sending(form, rows), save: :saved }
+  whole = state.evening.poem.text() else panic("it has words")
+  expect whole.ends_with("\n\n{total}\n")
+
+  shown = plain_lines(state).join("\n")
+  below = shown.trim_start().strip_prefix(whole) else panic("the poem isn't whole in {shown}")
+  var expected: List<Text> = ["The poem is saved.", "All change, please. Press q to leave."]
+  if bonus is some(points) {
+    expected.insert(0, "That includes a bonus of {points} for keeping the form.")
+  }
+
+  expect below.lines().filter(line => line != "").join("\n") == expected.join("\n")
 }
