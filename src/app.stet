@@ -2,6 +2,7 @@
 import extra/tui { Key }
 import ./book { SaveStatus }
 import ./evening { Evening }
+import ./forms { Form }
 import ./row { Row }
 
 // How many ticks a train takes to cross the board.
@@ -27,6 +28,8 @@ pub data App {
 
 // The board is showing, and the keys work on it.
 spec fn App.is_in_play(self) -> Bool { @scene is :playing and @has_room }
+
+spec fn App.is_choosing(self) -> Bool { @scene is :welcome and @has_room }
 
 pub fn App.press(edit self, key: Key) {
   claim row.moves_in_order(old @evening.row, @evening.row)
@@ -67,8 +70,22 @@ pub fn App.press(edit self, key: Key) {
   // Wherever the player is, q leaves, and no other key does.
   claim @has_quit == (old @has_quit or key is :char('q' | 'Q'))
 
-  // A key that's pressed out of play can't disturb the game.
-  claim if not (old self).is_in_play() { identical(@evening, old @evening) }
+  // A key that's pressed out of play can't disturb the game, though it may choose the form.
+  claim if (old self).is_choosing() {
+    evening.differs_only_in_form(old @evening, @evening)
+  } else if not (old self).is_in_play() {
+    identical(@evening, old @evening)
+  }
+
+  // The keys that move the brake go through the forms in order, and stop at the ends.
+  claim if (old self).is_choosing() and old @evening.train() == 0 {
+    before = Int(old @evening.poem.form)
+    Int(@evening.poem.form) == match key {
+      :left | :char('a' | 'A' | 'h' | 'H') => max(before - 1, 0)
+      :right | :char('d' | 'D' | 'l' | 'L') => min(before + 1, Int(Form.sonnet))
+      else => before
+    }
+  }
 
   // Only the keys that catch, clear or send can affect a flap.
   claim if key is not :enter | :backspace | :char(' ' | 'x' | 'X') {
@@ -78,16 +95,21 @@ pub fn App.press(edit self, key: Key) {
   if key is :char('q' | 'Q') { @has_quit = true }
   if not @has_room { return }
   match @scene {
-    :welcome | :paused => if key is :enter | :char(' ' | 'p' | 'P') { @scene = :playing }
+    :welcome | :paused if key is :enter | :char(' ' | 'p' | 'P') => @scene = :playing
+    :welcome if is_left(key) => @evening.choose(@evening.poem.form.previous())
+    :welcome if is_right(key) => @evening.choose(@evening.poem.form.next())
     :playing => @play(key)
-    :crossing(_) => {}
+    :welcome | :paused | :crossing(_) => {}
   }
 }
 
+fn is_left(key: Key) -> Bool { key is :left | :char('a' | 'A' | 'h' | 'H') }
+fn is_right(key: Key) -> Bool { key is :right | :char('d' | 'D' | 'l' | 'L') }
+
 fn App.play(edit self, key: Key) {
   match key {
-    :left | :char('a' | 'A' | 'h' | 'H') => @evening.move_left()
-    :right | :char('d' | 'D' | 'l' | 'L') => @evening.move_right()
+    _ if is_left(key) => @evening.move_left()
+    _ if is_right(key) => @evening.move_right()
     :char(' ') => @evening.pull_brake()
     :backspace | :char('x' | 'X') => @evening.release_all()
     :enter => @watch_for_train((edit game) => game.send())

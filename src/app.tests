@@ -74,3 +74,17 @@ test "Enter, Space and p each start the game or end a pause, and an arrow does n
   state.press(each(:enter, :char(' '), :char('p'), :char('P')))
   expect state.scene is :playing
 }
+
+test "the brake's keys choose the form on the welcome screen, and stop at the ends" {
+  (left, right): (Key, Key) =
+    each((:left, :right), (:char('a'), :char('D')), (:char('H'), :char('l')))
+  var state = App { evening: evening_with("sea") }, seen = List<Text>()
+  for key in [left] + List.filled(5, right) + [left, left] {
+    state.press(key)
+    seen.push(state.evening.poem.form.name)
+  }
+
+  expect seen.join(" ") == "free limerick ballad terza sonnet sonnet terza ballad"
+  for key in [:enter, right, :char('p'), right] { state.press(key) }
+  expect state.evening.poem.form is :ballad
+}

@@ -27,6 +27,7 @@ pub type Evening {
   claim @outlook.useful == hints.useful_letters(@list, @row.stops())
   claim @outlook.spelled == hints.spelled_word(@list, @row.stops())
   claim every method { row.moves_in_order(old @row, @row) and @list == old @list }
+  claim every method { @poem.form == old @poem.form or @poem.lines.is_empty() }
   claim every method { writes_fairly(@list, (old @row).stops(), old @poem, @poem) }
 
 // The poem gains at most one line. That has the listed word that the row spelled, if there was one.
@@ -63,6 +64,26 @@ fn shuffled_periods(edit rng: random.Rng) -> [Period; width] {
   var shuffled = copy periods
   rng.shuffle(edit shuffled)
   shuffled
+}
+
+// Nothing that's drawn from the seed depends on the form, so this gives the evening that `new`
+// would. Once a line is written, it's too late.
+pub fn Evening.choose(edit self, form: Form) {
+  claim if old @train() == 0 { @poem.form == form }
+  claim differs_only_in_form(old self, self)
+
+  if @train() > 0 or form == @poem.form { return }
+  @poem = Poem(form)
+  @outlook = hints.outlook(@list, @row.stops(), @poem)
+}
+
+pub spec fn differs_only_in_form(before: Evening, after: Evening) -> Bool {
+  after.list == before.list
+    and identical(after.row, before.row)
+    and after.poem.lines == before.poem.lines
+    and after.ticks_waited == before.ticks_waited
+    and after.announcements == before.announcements
+    and identical(after.rng, before.rng)
 }
 
 // Which train is coming, from 0.

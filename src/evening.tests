@@ -144,3 +144,20 @@ test "a seed gives the free verse that it always has" {
 
     """
 }
+
+test "a seed and a form give the same evening, however the form was chosen" (
+  seed: u64,
+  first: Form,
+  form: Form,
+) {
+  var chosen = evening_with(rhyming_list, seed, first)
+  var given = evening_with(rhyming_list, seed, form)
+  chosen.choose(form)
+  while not given.is_over() {
+    expect chosen.row == given.row and chosen.outlook == given.outlook
+    chosen.depart()
+    given.depart()
+  }
+
+  expect chosen.is_over() and chosen.poem == given.poem
+}

@@ -19,3 +19,12 @@ pub fn Form.letter(self, line: Int) -> u8? { @scheme.get(line) }
 
 // What keeping the form earns.
 pub fn Form.bonus(self) -> Int { 10 * @line_count }
+
+// The scheme with a space between its verses, as in "ABA BCB CDC DD".
+pub fn Form.verses(self) -> Text {
+  @scheme.bytes.chunks(@verse_size).map(verse => verse.utf8_lossy()).join(" ")
+}
+
+// These stop at the ends of the table.
+pub fn Form.previous(self) -> Form { Form.all.get(Int(self) - 1) else self }
+pub fn Form.next(self) -> Form { Form.all.get(Int(self) + 1) else self }

@@ -11,6 +11,7 @@ import extra/tui
 import ./app { App }
 import ./book { SaveStatus }
 import ./evening { Evening }
+import ./forms { Form }
 import ./play
 import ./row
 import ./view
@@ -20,12 +21,17 @@ import ./words { WordList }
 data Options {
   words: cli.File?,     // play with this list of words in place of the built-in one
   poems: cli.File?,     // add the poem to this file in place of poems.txt
+  form: Form = :free,   // the kind of poem to aim at
   pace: Pace = :local,  // how fast the flaps and the trains run
   seed: u64?,           // the same number gives the same evening
 }
 
 Options is cli.Cli {
-  words as "--words FILE", poems as "--poems FILE", pace as "--pace", seed as "--seed N"
+  words as "--words FILE",
+  poems as "--poems FILE",
+  form as "--form",
+  pace as "--pace",
+  seed as "--seed N"
 }
 
 table Pace | tick: Duration {
@@ -161,6 +167,6 @@ fn main() -> u8 {
   }
 
   seed = options.seed else Random.bytes(8).load_le64(0)
-  var state = App { evening: Evening(list.words, seed, :free), skipped_words: list.skipped }
+  var state = App { evening: Evening(list.words, seed, options.form), skipped_words: list.skipped }
   play_on_screen(edit state, options.pace.tick, poems)
 }

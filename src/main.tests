@@ -5,7 +5,6 @@ import extra/tui
 import server/scenarios {
   HostProcess, becomes_true, read_file, run_command, start_command, wait, write_file,
 }
-import ./forms { Form }
 
 fn screen(game: HostProcess) -> Text {
   var pane = tui.Pane.new(80, 24, 0)
@@ -811,5 +810,31 @@ test "each evening without a seed is a new one" with scenarios {
   scenarios.run(main, autostart: false, () => {
     ideas = List.filled_by(2, _ => copy screen(start_game("")).lines()[19])
     expect ideas[0].contains("Ideas:") and ideas[0] != ideas[1]
+  })
+}
+
+test "a form that's chosen by keys begins the same evening as --form" with scenarios {
+  sim.set_max_delay(0ms)
+  scenarios.run(main, autostart: false, () => {
+    (left, right) = ("\x1b[D", "\x1b[C")
+    (first, keys, name, second) = each(
+      ("", left + right.repeat(5) + left.repeat(2), "ballad", "--form ballad"),
+      ("--form sonnet", left.repeat(4), "free", ""),
+    )
+    games = [first, second].map(option => start_command("--seed 5 {option}", has_terminal: true))
+    games[0].type_text(keys)
+    wait(112ms)
+    expect screen(games[0]).contains("[{name}]") and screen(games[0]) == screen(games[1])
+    for game in games { game.type_text("\rp") }
+    wait(100ms)
+    expect screen(games[0]).contains("╡") and screen(games[0]) == screen(games[1])
+  })
+}
+
+test "an unknown form is refused with a list of the five" with scenarios {
+  scenarios.run(main, autostart: false, () => {
+    result = run_command("--form {each("haiku", "son", "Ballad")}", has_terminal: true)
+    expect result.exit_code == 2
+    for name in "free limerick ballad terza sonnet".words() { expect result.stderr.contains(name) }
   })
 }

@@ -49,24 +49,63 @@ const instructions = """
 
   Spell a word from the left, in any order, before the train wipes
   the row. Green capitals can still make a word. Enter sends one.
-
-  Long words score most, and a rhyme within a verse scores double.
-  Pink capitals lead to a rhyme.
   """
 
+fn scoring(form: Form) -> Text {
+  if form is :free {
+    return """
+      Long words score most, and a rhyme within a verse scores double.
+      Pink capitals lead to a rhyme.
+      """
+  }
+
+  """
+    Long words score most. Each letter needs a rhyme of its own: one
+    word sets it, and new words answer it, for double. Pink capitals
+    lead to an answer. Any other word, or a wiped row, breaks the
+    form. Keep it to the end for a bonus of {form.bonus()}.
+    """
+}
+
 fn draw_welcome(edit frame: Frame, game: Evening, skipped_words: Int) {
-  board_view.draw_sign(edit frame, 2, "poems")
-  centered(edit frame, 7, "N O W   D E P A R T I N G", bold(amber))
-  for y, line in instructions.lines() { frame.put(margin, 10 + y, line, ink(cream)) }
-  train_count = game.poem.form.line_count
-  tonight = "Tonight: {train_count} trains and {game.list.size.with_noun("word", "words")}"
-  centered(edit frame, 19, tonight, ink(gray))
+  board_view.draw_sign(edit frame, 0, "poems")
+  centered(edit frame, 4, "N O W   D E P A R T I N G", bold(amber))
+  for y, line in instructions.lines() { frame.put(margin, 6 + y, line, ink(cream)) }
+
+  form = game.poem.form
+  draw_forms(edit frame, 12, form)
+  centered(
+    edit frame,
+    13,
+    if form is :free { "Verses of four, with no scheme" } else { form.verses() },
+    ink(amber),
+  )
+  for y, line in scoring(form).lines() { frame.put(margin, 15 + y, line, ink(cream)) }
+
+  tonight = "Tonight: {form.line_count} trains and {game.list.size.with_noun("word", "words")}"
+  centered(edit frame, 20, tonight, ink(gray))
   if skipped_words > 0 {
     left_out = "({skipped_words.with_commas()} left out, as too long or not A to Z)"
-    centered(edit frame, 20, left_out, ink(gray))
+    centered(edit frame, 21, left_out, ink(gray))
   }
 
   centered(edit frame, 22, "Press Enter to begin, or q to quit", bold(green))
+}
+
+// The chosen form is in brackets, so that it shows without colors.
+fn draw_forms(edit frame: Frame, y: Int, chosen: Form) {
+  var text = "←→ choose a form: "
+  frame.put(margin, y, text, ink(cream))
+  for form in Form.all {
+    name = if form == chosen { "[{form.name}]" } else { " {form.name} " }
+    frame.put(
+      margin + text.char_count(),
+      y,
+      name,
+      if form == chosen { bold(amber) } else { ink(gray) },
+    )
+    text.add("{name} ")
+  }
 }
 
 fn draw_game(edit frame: Frame, game: Evening, is_paused: Bool) {

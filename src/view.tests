@@ -348,3 +348,18 @@ test "the closing screen has room for the whole poem, any bonus and the save" {
 
   expect below.lines().filter(line => line != "").join("\n") == expected.join("\n")
 }
+
+test "the welcome screen shows the choice, and the chosen form's scheme, trains and scoring" {
+  (form, scheme, trains, reward): (Form, Str, Int, Str) = each(
+    (:free, "Verses of four, with no scheme", 12, "a rhyme within a verse scores double."),
+    (:limerick, "AABBA", 5, "a bonus of 50."),
+    (:ballad, "ABAB CDCD EFEF", 12, "a bonus of 120."),
+    (:terza, "ABA BCB CDC DD", 11, "a bonus of 110."),
+    (:sonnet, "ABAB CDCD EFEF GG", 14, "a bonus of 140."),
+  )
+  lines = plain_lines(App { evening: evening_with("sea", form: form), skipped_words: 2 })
+  choice = "←→ choose a form: free limerick ballad terza sonnet"
+  expect lines[12] == choice.replace(form.name, "[{form.name}]") and lines[13] == scheme
+  expect lines[15..19].any(line => line.ends_with(reward))
+  expect lines[20] == "Tonight: {trains} trains and 1 word" and lines[21].starts_with("(2 left out")
+}
