@@ -5,6 +5,7 @@ import extra/tui
 import server/scenarios {
   HostProcess, becomes_true, read_file, run_command, start_command, wait, write_file,
 }
+import ./evening { rhyming_list }
 
 fn screen(game: HostProcess) -> Text {
   var pane = tui.Pane.new(80, 24, 0)
@@ -192,13 +193,14 @@ test "a whole evening is saved and printed, line for line as it was played" with
   })
 }
 
-// Starts a game in which any letter is a word, and sends eleven of them.
-fn reach_last_train() -> HostProcess {
+// Starts a game in which any letter is a word, and sends one on every line but the last.
+fn reach_last_train(form: Form = :free) -> HostProcess {
   write_file("list", "a b c d e f g h i j k l m n o p q r s t u v w x y z")
-  game = start_game("--words list --seed 3")
+  game = start_game("--words list --seed 3 --form {form.name}")
+  trains = form.line_count
   game.resize(72, 24)
-  game.type_text(" \r\x1ap".repeat(11))  // A pause cuts each crossing short.
-  expect becomes_true(20s, () => screen(game).contains("Train 12 of 12"))
+  game.type_text(" \r\x1ap".repeat(trains - 1))  // A pause cuts each crossing short.
+  expect becomes_true(20s, () => screen(game).contains("Train {trains} of {trains}"))
   game
 }
 
@@ -225,6 +227,16 @@ fn has_printed(game: HostProcess, text: Str) -> Bool {
   game.terminal_output().replace("\r", "").contains(text)
 }
 
+// Leaves in the way that should give this exit code.
+fn leave(game: HostProcess, exit_code: Int) {
+  match exit_code {
+    0 => game.type_text("q")
+    130 => game.type_text("\x03")
+    143 => game.signal(:term)
+    else => game.signal(:kill)
+  }
+}
+
 test "a poem that's said to be saved is in the file once, however the player leaves"
     with scenarios {
   set_time_limit(120s)
@@ -235,13 +247,7 @@ test "a poem that's said to be saved is in the file once, however the player lea
     whole = poem_on_screen(game)
     expect screen(game).contains("The poem is saved.") and read_file("poems.txt") == whole
     exit_code = each(0, 130, 143, 137)
-    match exit_code {
-      0 => game.type_text("q")
-      130 => game.type_text("\x03")
-      143 => game.signal(:term)
-      else => game.signal(:kill)
-    }
-
+    leave(game, exit_code)
     expect game.wait_for_exit(1s) == exit_code
     expect has_printed(game, "{whole}Saved in poems.txt\n") == (exit_code != 137)
     scenarios.power_loss()
@@ -836,5 +842,80 @@ test "an unknown form is refused with a list of the five" with scenarios {
     result = run_command("--form {each("haiku", "son", "Ballad")}", has_terminal: true)
     expect result.exit_code == 2
     for name in "free limerick ballad terza sonnet".words() { expect result.stderr.contains(name) }
+  })
+}
+
+test "a form is saved at its last row and not before, and only once however the player leaves"
+    with scenarios {
+  set_time_limit(120s)
+  scenarios.run(main, autostart: false, () => {
+    (form, verses): (Form, List<Int>) =
+      each((:limerick, [5]), (:ballad, [4, 4, 4]), (:terza, [3, 3, 3, 2]), (:sonnet, [4, 4, 4, 2]))
+    game = reach_last_train(form)
+    expect read_file("poems.txt") == ""
+    game.type_text(" \r")
+    wait(100ms)
+    whole = read_file("poems.txt") else panic("the file is gone")
+    expect whole.trim_end().split_text("\n\n").map(verse => verse.lines().size)
+      == [1] + verses + [1]
+    expect whole.ends_with("({form.name}, {verses.sum()} points)\n\n")
+
+    exit_code = each(0, 130, 143, 137)
+    leave(game, exit_code)
+    expect game.wait_for_exit(1s) == exit_code
+    expect has_printed(game, "{whole}Saved in poems.txt\n") == (exit_code != 137)
+    scenarios.power_loss()
+    expect read_file("poems.txt") == whole
+  })
+}
+
+// Catches each word's letters as they come round, and sends all but the last word.
+fn spell(game: HostProcess, rows: Str) {
+  var pane = tui.Pane.new(80, 24, 0), shown = 0
+  for at, word in rows.words().list() {
+    if at > 0 { game.type_text("\r\x1ap") }
+    for letter in word.upper_ascii().chars {
+      loop {
+        wait(100ms)
+        output = game.terminal_output()
+        _ = pane.push(output.bytes[shown..])
+        shown = output.size
+        if pane.frame(0).text().contains("╡{letter}╞") { break }
+      }
+
+      game.type_text(" d")
+    }
+  }
+}
+
+const kept_limerick = """
+  The 20:09 to Spoon
+
+  The guard is whistling moon
+  The rails are humming june
+  In the quiet car, only night
+  The night mail carries kite
+  This service terminates at spoon
+
+  (limerick, kept, 205 points)
+
+
+  """
+
+test "a limerick is kept whether its last word is sent, or is on the board at q" with scenarios {
+  set_time_limit(120s)
+  scenarios.run(main, autostart: false, () => {
+    write_file("list", rhyming_list)
+    game = start_game("--words list --seed 5 --form limerick")
+    spell(game, "moon june night kite spoon")
+    if each(true, false) {
+      game.type_text("\r")
+      wait(100ms)
+      expect read_file("poems.txt") == kept_limerick
+    }
+
+    game.type_text("q")
+    expect game.wait_for_exit(1s) == 0 and has_printed(game, kept_limerick)
+    expect read_file("poems.txt") == kept_limerick
   })
 }
