@@ -56,11 +56,13 @@ pub fn App.press(edit self, key: Key) {
     every flap in @evening.row.flaps { not flap.is_stopped }
   }
 
-  // Enter sends a finished word, and no other key touches the poem or the clock.
+  // Enter sends a finished word, and no other key touches the poem or the clock, except to choose
+  // the form of a poem that has no lines yet.
   claim if (old self).is_in_play() and key is :enter and (old @evening).has_word_to_send() {
     evening.has_departed(old @evening, @evening)
   } else {
-    identical(@evening.poem, old @evening.poem)
+    may_choose = (old self).is_choosing() and old @evening.train() == 0
+    (may_choose or identical(@evening.poem, old @evening.poem))
       and @evening.ticks_waited == old @evening.ticks_waited
   }
 
@@ -76,6 +78,9 @@ pub fn App.press(edit self, key: Key) {
   } else if not (old self).is_in_play() {
     identical(@evening, old @evening)
   }
+
+  // Once the evening has begun, its form is fixed.
+  claim if not (old self).is_choosing() { @evening.poem.form == old @evening.poem.form }
 
   // The keys that move the brake go through the forms in order, and stop at the ends.
   claim if (old self).is_choosing() and old @evening.train() == 0 {

@@ -22,6 +22,12 @@ pub type Evening {
 }
   claim @announcements.size == forms.max_lines - 1 and @poem.lines.size <= @poem.form.line_count
 
+  // Only listed words get into the poem, so each has one sound there if it has one in the list.
+  claim every line in @poem.lines {
+    if line.word is some(word) { @list.has(word) }
+  }
+  claim if words.has_one_sound_each(@list) { poem.has_one_sound_per_word(@poem.lines) }
+
   // What's worked out from the stopped letters is never out of date.
   claim @outlook == hints.outlook(@list, @row.stops(), @poem)
   claim @outlook.useful == hints.useful_letters(@list, @row.stops())

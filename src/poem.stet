@@ -19,11 +19,58 @@ pub type Poem { pub readonly form: Form, pub readonly lines: List<Line> = [] }
   // Every word scores something, so the best line has a word if any line does.
   claim every line in @lines { (line.points > 0) == (line.word is not none) }
 
+  // Free verse has nothing to set or break.
+  claim if @form is :free {
+    every line in @lines { line.role is :answers | :plain }
+  }
+
+  // A letter's rhyme is set just once, and by a word.
+  claim every line in @lines {
+    if line.role is :sets { line.word is not none }
+  }
+  claim every a in 0..@lines.size, b in 0..a {
+    if @lines[a].role is :sets and @lines[b].role is :sets { @form.letter(a) != @form.letter(b) }
+  }
+
+  // Until the form breaks, each letter so far has its rhyme.
+  claim if @form is not :free and not @is_broken() {
+    every a in 0..@lines.size {
+      any b in 0..@lines.size {
+        @lines[b].role is :sets and @form.letter(a) == @form.letter(b)
+      }
+    }
+  }
+
+  // Judging each line as it comes gives the same verdict as reading the poem whole.
+  claim if @form is not :free and has_one_sound_per_word(@lines) {
+    @is_broken() == not follows_scheme(@form, @lines)
+  }
+
+// Every line has a word, no word repeats, and lines rhyme just where their scheme letters match.
+pub spec fn follows_scheme(form: Form, lines: [Line]) -> Bool {
+  (every line in lines { line.word is not none }) and every a in 0..lines.size, b in 0..a {
+    lines[a].word?.text != lines[b].word?.text
+      and (lines[a].word?.sound == lines[b].word?.sound) == (form.letter(a) == form.letter(b))
+  }
+}
+
+// This holds of words from one list, where a repeated word keeps its first sound.
+pub spec fn has_one_sound_per_word(lines: [Line]) -> Bool {
+  every a in 0..lines.size, b in 0..a {
+    if lines[a].word?.text == lines[b].word?.text { lines[a].word?.sound == lines[b].word?.sound }
+  }
+}
+
 pub fn Poem.new(form: Form) -> Poem { Poem { form } }
 
 pub fn Poem.is_broken(self) -> Bool { @lines.any(line => line.role is :breaks) }
 
 pub fn Poem.is_kept(self) -> Bool {
+  claim if has_one_sound_per_word(@lines) {
+    result
+      == (@form is not :free and @lines.size == @form.scheme.size and follows_scheme(@form, @lines))
+  }
+
   @form is not :free and @lines.size == @form.line_count and not @is_broken()
 }
 

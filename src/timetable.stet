@@ -49,9 +49,15 @@ pub fn announcements(edit rng: random.Rng) -> List<Text> {
   // Those that free verse doesn't need are drawn from a copy, so that they change no seed's
   // evening.
   first = rng.sample(openings, Form.free.line_count - 1)
+  unused = openings.filter(opening => not first.has(opening))
+  proof few_are_left_out(openings, first)
   var spare = copy rng
-  first + spare.sample(
-    openings.filter(opening => not first.has(opening)),
-    forms.max_lines - Form.free.line_count,
-  )
+  first + spare.sample(unused, forms.max_lines - Form.free.line_count)
+}
+
+proof fn few_are_left_out(all: [Text], used: [Text]) {
+  require all.all_distinct(text => text)
+  claim all.filter(text => not used.has(text)).size >= all.size - used.size
+
+  pigeonhole(all.filter(text => used.has(text)), text => text, used)
 }

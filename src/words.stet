@@ -20,18 +20,30 @@ fn is_playable(text: Str) -> Bool {
   1 <= text.size <= row.width and text.bytes.all(byte => byte is 'a'..='z')
 }
 
+pub spec fn has_one_sound_each(list: [Word]) -> Bool {
+  every a in list, b in list {
+    if a.text == b.text { a.sound == b.sound }
+  }
+}
+
 // CR LF then makes an empty line, which has no words.
 const line_ends = ascii_set("\r\n")
 
 // Reads words that are separated by spaces or lines. A line such as "oon: moon june" names the
 // sound of its words, and # begins a comment. A word that's repeated keeps its first sound.
 pub fn parse(source: Str) -> WordList {
+  claim has_one_sound_each(result.words)
+
   var words = List<Word>(), seen = Set<Text>(), skipped = 0
   for line in source.trim_prefix("\u{feff}").lower_ascii().split_in(line_ends) {
+    invariant has_one_sound_each(words) and every word in words { seen.has(word.text) }
+
     (content, _) = line.cut('#')
     (before_colon, after_colon) = content.cut(':')
     named_sound = if after_colon is none { "" } else { before_colon.trim() }
     for entry in (after_colon else content).words() {
+      invariant has_one_sound_each(words) and every word in words { seen.has(word.text) }
+
       text = Spelling.of(entry) else {
         skipped += 1
         continue
