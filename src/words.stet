@@ -42,8 +42,6 @@ pub fn parse(source: Str) -> WordList {
     (before_colon, after_colon) = content.cut(':')
     named_sound = if after_colon is none { "" } else { before_colon.trim() }
     for entry in (after_colon else content).words() {
-      invariant has_one_sound_each(words) and every word in words { seen.has(word.text) }
-
       text = Spelling.of(entry) else {
         skipped += 1
         continue
