@@ -1,5 +1,5 @@
 // Types into the built program, PROGRAM, on a terminal of its own. It plays one word from a list of
-// a million, and checks that the poem is saved.
+// a million, in free verse and then in a sonnet, and checks that the poem is saved.
 import exec
 import io
 import tasks
@@ -24,20 +24,25 @@ fn huge_list() -> Text {
 
 fn main() {
   io.save("list.txt", huge_list())
+  play("", 12, "(1 point)")
+  play("dddd", 14, "(sonnet, 1 point)")
+}
+
+fn play(form_keys: Str, trains: Int, total: Str) {
   child = player.start()
   terminal = Exec.stream(child, :input) else panic("it has no terminal")
   var screen = tui.Pane.new(80, 24, 0)
   wait_for(terminal, edit screen, "1,000,000 words")
-  terminal.add("\r".bytes)
+  terminal.add("{form_keys}\r".bytes)
   wait_for(terminal, edit screen, "╚")
   terminal.add(" ".bytes)
   wait_for(terminal, edit screen, "Enter sends it for 1.")
   terminal.add("\r".bytes)
-  wait_for(terminal, edit screen, "Train 2 of 12   Score 1")
+  wait_for(terminal, edit screen, "Train 2 of {trains}   Score 1")
   terminal.add("q".bytes)
 
   // Read to the end, since it can't end while the terminal's buffer is full.
   while tasks.limit_waits(10s, () => terminal.next()) is not none {}
   if not exec.wait_for_end(child) is :exited(0) { panic("it didn't end cleanly") }
-  if not io.read_text("poems.txt").ends_with("(1 point)\n\n") { panic("the poem wasn't saved") }
+  if not io.read_text("poems.txt").ends_with("{total}\n\n") { panic("the poem wasn't saved") }
 }
