@@ -203,6 +203,12 @@ pub spec fn set_out(form: Form, lines: [Line]) -> [u8] {
 }
 
 fn Poem.total(self) -> Text {
+  // It gives the whole score, and says "kept" only of a poem that is.
+  claim result.bytes
+    == (if @form is :free { [] } else { "{@form.name}, ".bytes })
+      + (if @is_kept() { "kept, ".bytes } else { [] })
+      + @score().with_noun("point", "points").bytes
+
   points = @score().with_noun("point", "points")
   if @form is :free { return points }
   if @is_kept() { "{@form.name}, kept, {points}" } else { "{@form.name}, {points}" }
