@@ -12,11 +12,12 @@ It needs a terminal of at least 72 by 24.
 
     stet build
     tmp/main
+    tmp/main --form limerick
     tmp/main --pace sleeper --seed 5 --poems book.txt
 
 | Key | What it does |
 |-|-|
-| ← →, a d or h l | moves the brake |
+| ← →, a d or h l | moves the brake, or chooses the form on the welcome screen |
 | Space | catches the flap under the brake, or lets it go |
 | Enter | sends a finished word without waiting for the train |
 | x or Backspace | lets every flap go |
@@ -24,15 +25,33 @@ It needs a terminal of at least 72 by 24.
 | Ctrl-Z | pauses, and goes to the shell |
 | q or Ctrl-C | leaves, and saves the poem |
 
-A word starts in the first column, and you can catch its letters in any order. The next four letters fall toward each flap. A green capital can still make a word, and a pink one can make a rhyme.
+A word starts in the first column, and you can catch its letters in any order. The next four letters fall toward each flap. A green capital can still make a word, and a pink one can make a word that scores double.
 
-A catch acts on the last frame that the game sent. On a slow connection you see that frame late, so a catch can take the next letter. The `sleeper` pace helps.
+A catch acts on the last frame that the game sent. On a slow connection you see that frame late, so a catch can take the next letter. The `sleeper` pace helps. Keys are handled in order, so Ctrl-C may wait behind a flood of input.
 
-A word scores its length squared. That's doubled if it's new to the poem and rhymes with an earlier word in its verse of four lines.
+A word scores its length squared. In free verse, that's doubled if it's new to the poem and rhymes with an earlier word in its verse of four lines.
 
-The poem is added to poems.txt, or the file that `--poems` names, as soon as the twelfth row departs, and the closing screen says whether that worked. If it didn't, or you leave early, the poem is saved as you leave. Leaving also prints it. The game won't start if it can't create that file, or open it for adding to.
+The poem is added to poems.txt, or the file that `--poems` names, as soon as the last row departs, and the closing screen says whether that worked. If it didn't, or you leave early, the poem is saved as you leave. Leaving also prints it. The game won't start if it can't create that file, or open it for adding to.
 
 `--pace` is `sleeper`, `local` or `express`, and `--seed` repeats an evening.
+
+## Forms
+Choose a form with `--form`, or on the welcome screen. Each line has one train. A seed and a form give the same evening, however the form was chosen.
+
+| Form | Verses | Bonus |
+|-|-|-|
+| `free`, the default | three of four lines, with no scheme | none |
+| `limerick` | AABBA | 50 |
+| `ballad` | ABAB CDCD EFEF | 120 |
+| `terza` | ABA BCB CDC DD | 110 |
+| `sonnet` | ABAB CDCD EFEF GG | 140 |
+
+With a scheme, every listed word still scores its length squared, but only an answer is doubled.
+- If the line's letter has no rhyme yet, the word **sets** it for the whole poem, unless another letter already has that rhyme.
+- If the letter has a rhyme, a word **answers** when it has that rhyme and is new to the poem.
+- Any other word, or a wiped row, **breaks** the form. The evening goes on, and later lines still set and answer.
+
+The screen names the word to rhyme with, and says what a finished word would do before you send it. Write every line without breaking the form, and it's **kept**. That earns the bonus, and the poem ends with a total such as `(ballad, kept, 450 points)`.
 
 ## Your own words
     printf 'owl howl prowl\noon: moon june  # these rhyme by ear\n' > mine.txt
@@ -44,11 +63,12 @@ Words are separated by spaces or lines, and `#` begins a comment. Those of 1 to 
 Each of these says where its proof stops.
 
 - **The flaps.** No key or tick makes a flap skip a letter or go back, and no key turns one. A flap turns only from a letter that has been drawn. How fast each one spins is only tested.
-- **The keys.** During play, left and right move the brake one column their way, Space stops or frees just the flap under it, x and Backspace free them all, Enter sends a finished word, and p and Esc pause. Moving, pausing and waiting never free a flap, until a train takes the row. A key acts on the very state that was last drawn, and the flaps turn only after a look for keys has found none. Reading keys from the terminal, and getting each frame to it, are only tested.
-- **The lights.** A letter is given a light and a capital exactly when some listed word fits it and every letter that's stopped, and that's never out of date. It's pink if such a word would rhyme, and otherwise green. A stopped flap is red exactly when no word fits. The count of words that fit is right, and any suggestion is a listed word that fits. That each letter, its color and the brake are drawn in the right place is only tested, and so are the colors while a train crosses.
+- **The keys.** During play, left and right move the brake one column their way, Space stops or frees just the flap under it, x and Backspace free them all, Enter sends a finished word, and p and Esc pause. On the welcome screen, left and right go through the forms in order, and after that no key changes the form. Moving, pausing and waiting never free a flap, until a train takes the row. A key acts on the very state that was last drawn, and the flaps turn only after a look for keys has found none. Reading keys from the terminal, and getting each frame to it, are only tested.
+- **The lights.** A letter is given a light and a capital exactly when some listed word fits it and every letter that's stopped, and that's never out of date. It's pink exactly when such a word would score double on this line, and otherwise green. A stopped flap is red exactly when no word fits. The count of words that fit is right, and any suggestion is a listed word that fits. That each letter, its color and the brake are drawn in the right place is only tested, and so are the colors while a train crosses.
 - **The score.** A row that departs has a word in the poem exactly when its stopped letters spell a listed one. That word scores as described above, and any other row scores nothing. Which words rhyme is only tested.
+- **The forms.** A poem's total says "kept" exactly when the poem has a scheme, every line of that has a word, no word repeats, and its lines rhyme just where their letters match. Just then its score has a bonus, once, of 10 points a line. Each form's scheme and verses are only tested.
 - **The trains.** The first comes after 1,800 ticks of play, and each later one takes 60 fewer. No tick counts on the welcome screen, in a pause or while a train crosses. That a `local` tick lasts 25 ms, which makes those 45 and 1.5 seconds, is only tested.
-- **The poem.** If it has a word, its text has every line, once and in order, in verses of four. Once the twelfth row has departed, its save is tried before the next frame. When the game ends, a finished word on the board is added, and either that whole text has been saved or the exit code is 1. No save follows one that succeeded, and the closing screen is told that the poem is saved exactly when it is. Every save comes before the screen is given back, and each try's wait for a locked file has a limit. The title, the total, which file it goes to, printing it, when the twelfth row's save gives up, that the try after a failed save doesn't repeat the poem, and what the closing screen shows are only tested.
+- **The poem.** If it has a word, its text has every line, once and in order, in its form's verses. Once the last row has departed, its save is tried before the next frame. When the game ends, a finished word on the board is added, and either that whole text has been saved or the exit code is 1. No save follows one that succeeded, and the closing screen is told that the poem is saved exactly when it is. Every save comes before the screen is given back, and each try's wait for a locked file has a limit. The title, which file it goes to, printing it, when the last row's save gives up, that the try after a failed save doesn't repeat the poem, and what the closing screen shows are only tested.
 - **Earlier poems.** The only way that the program changes a file is by Stet's call for adding to its end. The check at the start only opens it, or creates it empty. A full disk, and two players who save at once, are only tested.
 - **A huge terminal.** No frame is over 1,000 wide or high, whatever size the terminal reports.
 - **Crashes.** No bad index or arithmetic in the game's own code can crash it, short of a counter running out. One thing is checked at run time instead: that a crossing train has a line to show.
@@ -57,7 +77,8 @@ Each of these says where its proof stops.
 - Reading a list and the command line, and refusing a file of poems that can't be added to.
 - That Ctrl-Z or too small a terminal pauses the game, and that it doesn't rush after a stall.
 - That a paste is ignored, that one with no end is over after 2 quiet seconds, and that Ctrl-C leaves whatever came before it.
-- The rest of the screen: the large letters, the verse, the help and the coming train.
+- That a seed and a form give the same evening however the form was chosen, that a seed's free verse is what it was before there were forms, and that no two announcements are alike.
+- The rest of the screen: the large letters, the choice of form, the verse, the word to answer, how many words could answer it, what a finished word would do, the help and the coming train.
 - That Ctrl-C, SIGINT, SIGTERM, SIGQUIT and a hangup end the game, and so save the poem, and that SIGTERM does so even if the terminal has frozen.
 
-SIGKILL or a power cut before the twelfth row departs loses that evening's poem. So does a forced stop during a save, such as a second `kill -INT`.
+SIGKILL or a power cut before the last row departs loses that evening's poem. So does a forced stop during a save, such as a second `kill -INT`.
