@@ -1,7 +1,7 @@
 # Notes
 
 ## Open questions
-None.
+Should the last row wait for a call-back before it's saved? The call-back's ticket lets me press u "at any time" after a row departs. But it also has an evening without u save as before, which is the moment that the last row departs. Calling that row back would then take the poem out of the file or save it twice, against rules 5, 6 and 10. So for now u does nothing once the poem is, or may be, in the file. Putting the save off would give the last row its second chance, but a kill or a power cut meanwhile would lose the poem.
 
 ## Rules that must always hold
 1. A flap only ever moves on to the next letter, from A to Z and round again. It never skips or goes back.
@@ -14,6 +14,8 @@ None.
 8. A poem is called kept, and gets its bonus once, exactly when it's complete, no word repeats, and its lines rhyme just where their scheme letters match. Free verse has no scheme, and is never called kept.
 9. A letter is pink exactly when some listed word fits it and every stopped letter, and would score double on this line.
 10. In every form, my poem is saved whole and once, however I leave.
+11. After a call-back, the poem is scored and judged exactly as if that row had never departed.
+12. At most one row is called back in an evening, and no other line ever changes.
 
 ## Other rules
 - A word starts in the first column. A row spells a word only if no flap beyond that word is stopped.
@@ -22,7 +24,10 @@ None.
 - The first train takes 45 seconds at the `local` pace, and each one after it takes 1.5 seconds less. No time passes while a train crosses the board.
 - No flap turns while a key is waiting. A flood of keys, under 5 ms apart, holds the board still, and it then makes up the time.
 - Pasted text is ignored, except that Ctrl-C leaves even inside a paste. A paste is over at its closing mark, or once nothing has arrived for 2 seconds.
-- Each train deals the eight speeds out afresh. The flaps keep their letters, and the brake goes back to the first column.
+- Each train deals the eight speeds out afresh. The flaps keep their letters, and the brake goes back to the first column. A train that's called back leaves the board as it is.
+- A row is cleared as it departs, so a call-back while its train is crossing finds every flap free and the brake in the first column.
+- The last row can be called back only while none of the poem can be in the file: it has no words, or a lock has kept the save out. That drops the save, and the next last row starts a new one. After any other failed save it's too late, since the disk may have kept the row.
+- u does nothing after q, while the game is still waiting for a lock.
 - The game pauses at Ctrl-Z, or when the terminal is too small, even while a train is crossing. After a stop from outside, it carries on where it was.
 - A terminal's width or height above 1,000 is treated as 1,000.
 - A wiped row leaves its announcement trailing off in "...". A poem is named after its best word, and one with no words isn't saved, and nothing is said about saving it.
