@@ -17,6 +17,7 @@ pub type Evening {
   // A list can be long, so this is only worked out when a flap is stopped or let go.
   pub readonly outlook: Outlook,
   pub readonly ticks_waited: Size,
+  pub readonly has_call_back: Bool = true,
   announcements: List<Text>,
   rng: random.Rng,
 }
@@ -34,7 +35,15 @@ pub type Evening {
   claim @outlook.spelled == hints.spelled_word(@list, @row.stops())
   claim every method { row.moves_in_order(old @row, @row) and @list == old @list }
   claim every method { @poem.form == old @poem.form or @poem.lines.is_empty() }
-  claim every method { writes_fairly(@list, (old @row).stops(), old @poem, @poem) }
+
+  // Only the call-back takes a line out, and once it's used it never comes back.
+  claim every method {
+    if @has_call_back == old @has_call_back {
+      writes_fairly(@list, (old @row).stops(), old @poem, @poem)
+    } else {
+      is_called_back(old self, self)
+    }
+  }
 
 // The poem gains at most one line. That has the listed word that the row spelled, if there was one.
 spec fn writes_fairly(list: [Word], stops: Stops, before: Poem, after: Poem) -> Bool {
@@ -53,6 +62,7 @@ spec fn writes_fairly(list: [Word], stops: Stops, before: Poem, after: Poem) -> 
 
 pub fn Evening.new(take list: List<Word>, seed: u64, form: Form) -> Evening {
   claim is_permutation(result.list, old list)
+  claim result.has_call_back
 
   var rng = random.new(seed)
   var letters: [Letter; width] = ['a'; width]
@@ -88,6 +98,7 @@ pub spec fn differs_only_in_form(before: Evening, after: Evening) -> Bool {
     and identical(after.row, before.row)
     and after.poem.lines == before.poem.lines
     and after.ticks_waited == before.ticks_waited
+    and after.has_call_back == before.has_call_back
     and after.announcements == before.announcements
     and identical(after.rng, before.rng)
 }
@@ -171,6 +182,30 @@ fn Evening.depart(edit self) {
 
   @poem.add(copy @announcement(), @outlook.spelled)
   @row.wipe(shuffled_periods(edit @rng))
+  @ticks_waited = 0
+  @outlook = hints.outlook(@list, @row.stops(), @poem)
+}
+
+// The call-back is spent, and the latest line is gone. Its train has all of its time again, with
+// the same announcement, and the board is untouched.
+pub spec fn is_called_back(before: Evening, after: Evening) -> Bool {
+  before.has_call_back
+    and not after.has_call_back
+    and after.poem.form == before.poem.form
+    and poem.has_one_more(after.poem.lines, before.poem.lines)
+    and after.ticks_waited == 0
+    and after.announcements == before.announcements
+    and identical(after.row, before.row)
+}
+
+pub fn Evening.can_call_back(self) -> Bool { @has_call_back and @train() > 0 }
+
+pub fn Evening.call_back(edit self) {
+  require @can_call_back()
+  claim is_called_back(old self, self)
+
+  @has_call_back = false
+  @poem.remove_last()
   @ticks_waited = 0
   @outlook = hints.outlook(@list, @row.stops(), @poem)
 }

@@ -161,3 +161,66 @@ test "a seed and a form give the same evening, however the form was chosen" (
 
   expect chosen.is_over() and chosen.poem == given.poem
 }
+
+// Catches the letters in whatever order they come, to beat any train. A dash lets a row be wiped.
+fn play_row(edit game: Evening, word: Str) {
+  if word == "-" { return wait_for_train(edit game) }
+  while game.outlook.spelled?.text != word {
+    game.tick()
+    for _ in 0..width { game.move_left() }
+    for column, letter in word.bytes {
+      flap = game.row.flaps[column]
+      if flap.letter == letter and not flap.is_stopped { game.pull_brake() }
+      game.move_right()
+    }
+  }
+
+  game.send()
+}
+
+test "a row that's called back leaves no trace, whichever line it was and whatever it did" {
+  (form, rows): (Form, Str) = each(
+    (:free, "moon night rain june soon spoon - sea tree moon kite light"),
+    (:limerick, "moon june night kite spoon"),
+    (:limerick, "- moon orange star june"),
+    (:sonnet, "moon night spoon kite rain star train far sea bell tree shell gold cold"),
+  )
+  slip = each("-", "moon", "soon", "light", "orange")
+  planned = rows.words().list()
+  for slip_at in 0..planned.size {
+    var slipped = evening_with(rhyming_list, 5, form), clean = evening_with(rhyming_list, 5, form)
+    for at, word in planned {
+      if at == slip_at {
+        play_row(edit slipped, slip)
+        slipped.call_back()
+      }
+
+      expect slipped.poem == clean.poem and slipped.outlook == clean.outlook
+      expect slipped.ticks_left() == clean.ticks_left()
+      expect slipped.can_call_back() == (0 < at < slip_at)
+      play_row(edit slipped, word)
+      play_row(edit clean, word)
+    }
+
+    expect slipped.is_over() and slipped.poem == clean.poem
+  }
+}
+
+test "a word that's called back is new again, unless an earlier line has it too" {
+  (slip, points) = each(("june", 32), ("moon", 16))
+  var game = evening_with(rhyming_list)
+  for word in ["moon", slip] { play_row(edit game, word) }
+  game.call_back()
+  play_row(edit game, slip)
+  expect game.poem.lines.map(line => line.points) == [16, points]
+}
+
+test "a call-back leaves the flaps and the brake as they are, and gives the train all its time" {
+  var game = evening_with(rhyming_list)
+  play_row(edit game, "moon")
+  catch_letters(edit game, "s.o")
+  board = game.row
+  expect game.ticks_waited > 0
+  game.call_back()
+  expect game.row == board and game.ticks_left() == 1800
+}

@@ -13,8 +13,10 @@ pub type Role = sets | answers | breaks | plain
 pub data Line { opening: Text, word: Word?, role: Role, points: Points }
 
 pub type Poem { pub readonly form: Form, pub readonly lines: List<Line> = [] }
-  // A line that's been written is never changed or lost.
-  claim every method { (old @lines).is_prefix_of(@lines) and @form == old @form }
+  // A line that's been written is never changed, and only the latest can be taken out.
+  claim every method {
+    ((old @lines).is_prefix_of(@lines) or has_one_more(@lines, old @lines)) and @form == old @form
+  }
 
   // Every word scores something, so the best line has a word if any line does.
   claim every line in @lines { (line.points > 0) == (line.word is not none) }
@@ -45,6 +47,10 @@ pub type Poem { pub readonly form: Form, pub readonly lines: List<Line> = [] }
   claim if @form is not :free and has_one_sound_per_word(@lines) {
     @is_broken() == not follows_scheme(@form, @lines)
   }
+
+pub spec fn has_one_more(fewer: [Line], more: [Line]) -> Bool {
+  more.size == fewer.size + 1 and fewer.is_prefix_of(more)
+}
 
 // Every line has a word, no word repeats, and lines rhyme just where their scheme letters match.
 pub spec fn follows_scheme(form: Form, lines: [Line]) -> Bool {
@@ -168,6 +174,14 @@ pub fn Poem.add(edit self, opening: Str, word: Word?) {
       Line { opening, word, role: if @form is :free { :plain } else { :breaks }, points: 0 }
     }
   )
+}
+
+// The score, the rhymes and the verdict are all read from the lines, so nothing else needs undoing.
+pub fn Poem.remove_last(edit self) {
+  require not @lines.is_empty()
+  claim has_one_more(@lines, old @lines)
+
+  @lines.truncate(@lines.size - 1)
 }
 
 // The station's clock as the train for this line departs.
