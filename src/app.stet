@@ -31,7 +31,20 @@ spec fn App.is_in_play(self) -> Bool { @scene is :playing and @has_room }
 
 spec fn App.is_choosing(self) -> Bool { @scene is :welcome and @has_room }
 
+// The player has a call-back and a row to use it on, isn't paused or leaving, and no save has got
+// past a lock.
+spec fn App.is_open_to_call_back(self) -> Bool {
+  @evening.has_call_back
+    and @evening.poem.lines.size > 0
+    and @scene is :playing | :crossing(_)
+    and @has_room
+    and not @has_quit
+    and (@save is :not_due | :waiting(_) or (@save is :failed(e) and e.reason is :busy))
+}
+
 pub fn App.press(edit self, key: Key) {
+  spec calls_back = key is :char('u' | 'U') and (old self).is_open_to_call_back()
+
   claim row.moves_in_order(old @evening.row, @evening.row)
 
   // Only time turns a flap.
@@ -56,14 +69,25 @@ pub fn App.press(edit self, key: Key) {
     every flap in @evening.row.flaps { not flap.is_stopped }
   }
 
-  // Enter sends a finished word, and no other key touches the poem or the clock, except to choose
-  // the form of a poem that has no lines yet.
+  // Enter sends a finished word, and u calls a row back and shows the board. No other key touches
+  // the poem or the clock, except to choose the form of a poem that has no lines yet.
   claim if (old self).is_in_play() and key is :enter and (old @evening).has_word_to_send() {
     evening.has_departed(old @evening, @evening)
+  } else if calls_back {
+    evening.is_called_back(old @evening, @evening) and @scene is :playing
   } else {
     may_choose = (old self).is_choosing() and old @evening.train() == 0
     (may_choose or identical(@evening.poem, old @evening.poem))
       and @evening.ticks_waited == old @evening.ticks_waited
+  }
+
+  // Nothing else uses the call-back up, and a press of u that calls nothing back changes nothing.
+  claim calls_back or @evening.has_call_back == old @evening.has_call_back
+  claim if key is :char('u' | 'U') and not calls_back { identical(self, old self) }
+
+  // No key takes back a poem that's been saved.
+  claim if old @save is :saved and (old @evening).is_over() {
+    @save is :saved and identical(@evening.poem, old @evening.poem)
   }
 
   // Esc and p pause the game.
@@ -72,10 +96,11 @@ pub fn App.press(edit self, key: Key) {
   // Wherever the player is, q leaves, and no other key does.
   claim @has_quit == (old @has_quit or key is :char('q' | 'Q'))
 
-  // A key that's pressed out of play can't disturb the game, though it may choose the form.
+  // A key that's pressed out of play can't disturb the game, though it may choose the form, or
+  // call back a train that's crossing.
   claim if (old self).is_choosing() {
     evening.differs_only_in_form(old @evening, @evening)
-  } else if not (old self).is_in_play() {
+  } else if not (old self).is_in_play() and not calls_back {
     identical(@evening, old @evening)
   }
 
@@ -103,6 +128,7 @@ pub fn App.press(edit self, key: Key) {
     :welcome | :paused if key is :enter | :char(' ' | 'p' | 'P') => @scene = :playing
     :welcome if is_left(key) => @evening.choose(@evening.poem.form.previous())
     :welcome if is_right(key) => @evening.choose(@evening.poem.form.next())
+    :playing | :crossing(_) if key is :char('u' | 'U') => @call_back()
     :playing => @play(key)
     :welcome | :paused | :crossing(_) => {}
   }
@@ -121,6 +147,18 @@ fn App.play(edit self, key: Key) {
     :escape | :char('p' | 'P') => @pause()
     else => {}
   }
+}
+
+// The file is only ever added to, so a row that may be in it has gone for good.
+pub fn App.can_call_back(self) -> Bool {
+  @evening.can_call_back() and not book.may_be_in_file(@save) and not @has_quit
+}
+
+fn App.call_back(edit self) {
+  if not @can_call_back() { return }
+  @evening.call_back()
+  @scene = :playing
+  @save = :not_due
 }
 
 // A crossing train has already written its line, so a pause can cut it short.

@@ -88,3 +88,48 @@ test "the brake's keys choose the form on the welcome screen, and stop at the en
   for key in [:enter, right, :char('p'), right] { state.press(key) }
   expect state.evening.poem.form is :ballad
 }
+
+// The first row has just departed, and its train is crossing.
+fn after_one_row() -> App {
+  var state = playing("sea")
+  catch_letters(edit state.evening, "sea")
+  state.press(:enter)
+  state
+}
+
+test "u calls a row back as its train crosses or at any time after, and the board is back at once" {
+  var state = after_one_row()
+  run_for(edit state, each(0, crossing_ticks, crossing_ticks + 1, 1500))
+  board = state.evening.row
+  state.press(each(:char('u'), :char('U')))
+  expect state.scene is :playing and state.evening.row == board
+  expect state.evening.train() == 0 and not state.evening.has_call_back
+}
+
+test "u does nothing before a row departs, in a pause, without room or after q, and isn't used up" {
+  var state = after_one_row()
+  match each(0..6) {
+    0 => state = App { evening: evening_with("sea") }
+    1 => state = playing("sea")
+    2 => state.pause()
+    3 => state.set_room(false)
+    4 => state.press(:char('q'))
+    else => {
+      state.set_room(false)
+      state.set_room(true)
+    }
+  }
+
+  before = copy state
+  state.press(:char('u'))
+  expect state.scene == before.scene and state.evening.poem == before.evening.poem
+  expect state.evening.has_call_back
+}
+
+test "a second u neither takes another line nor stops a train" {
+  var state = after_one_row()
+  state.press(:char('u'))
+  run_for(edit state, state.evening.ticks_left())
+  state.press(:char('u'))
+  expect state.scene is :crossing(_) and state.evening.train() == 1
+}

@@ -9,6 +9,15 @@ pub const lock_wait = 5s
 // How far the save that follows the last train has got.
 pub type SaveStatus = not_due | waiting(deadline: MonotonicTime) | saved | failed(io.Error)
 
+// A lock keeps a save from starting. Any other failure may have left some of the poem behind.
+pub fn may_be_in_file(status: SaveStatus) -> Bool {
+  match status {
+    :not_due | :waiting(_) => false
+    :saved => true
+    :failed(e) => e.reason is not :busy
+  }
+}
+
 // Fails if the file can't be created or opened for adding to. It writes nothing and doesn't wait.
 // Saving an empty text wouldn't do, since that ends the file's last line.
 pub fn check(path: Path) {
