@@ -1023,3 +1023,23 @@ test "a last row that a failed save may have left in the file can't be called ba
     expect game.exit_code() == 1 and has_printed(game, "\n\n(12 points)\n")
   })
 }
+
+test "a word that's still stopped after a call-back takes that line on leaving" with scenarios {
+  set_time_limit(120s)
+  scenarios.run(main, autostart: false, () => {
+    write_file("list", rhyming_list)
+    game = start_game("--words list --seed 5 --form limerick")
+    spell(game, "moon june soon")
+    game.type_text("uq")
+    expect game.wait_for_exit(1s) == 0 and read_file("poems.txt") == """
+      The 18:36 to Soon
+
+      The guard is whistling moon
+      The rails are humming soon
+
+      (limerick, 48 points)
+
+
+      """
+  })
+}

@@ -13,6 +13,7 @@ import ./words { Word }
 const margin = 4
 const form_row = 1
 const status_row = 17
+const call_back_row = 20
 const track_row = 22
 const help_row = 23
 
@@ -32,11 +33,18 @@ pub fn draw(state: App, size: (Int, Int)) -> Frame {
   var stage = paint.blank((paint.columns, paint.rows))
   match state.scene {
     :welcome => draw_welcome(edit stage, state.evening, state.skipped_words)
-    :playing | :paused if state.evening.is_over() =>
+    :playing | :paused if state.evening.is_over() => {
       draw_closing(edit stage, state.evening.poem, state.save)
-    :playing => draw_game(edit stage, state.evening, is_paused: false)
-    :paused => draw_game(edit stage, state.evening, is_paused: true)
-    :crossing(train) => draw_crossing(edit stage, state.evening, train)
+      centered(edit stage, help_row, closing_help(state), ink(gray))
+    }
+    :playing | :paused => {
+      draw_game(edit stage, state.evening, is_paused: state.scene is :paused)
+      draw_call_back(edit stage, state)
+    }
+    :crossing(train) => {
+      draw_crossing(edit stage, state.evening, train)
+      draw_call_back(edit stage, state)
+    }
   }
 
   frame.put_frame((frame.columns - paint.columns) / 2, (frame.rows - paint.rows) / 2, stage)
@@ -49,6 +57,8 @@ const instructions = """
 
   Spell a word from the left, in any order, before the train wipes
   the row. Green capitals can still make a word. Enter sends one.
+  Once an evening, u calls back the latest row for another try.
+  The last row saves the poem, and then it's too late.
   """
 
 fn scoring(form: Form) -> Text {
@@ -73,23 +83,23 @@ fn draw_welcome(edit frame: Frame, game: Evening, skipped_words: Int) {
   for y, line in instructions.lines() { frame.put(margin, 6 + y, line, ink(cream)) }
 
   form = game.poem.form
-  draw_forms(edit frame, 12, form)
+  draw_forms(edit frame, 14, form)
   centered(
     edit frame,
-    13,
+    15,
     if form is :free { "Verses of four, with no scheme" } else { form.verses() },
     ink(amber),
   )
-  for y, line in scoring(form).lines() { frame.put(margin, 15 + y, line, ink(cream)) }
+  for y, line in scoring(form).lines() { frame.put(margin, 17 + y, line, ink(cream)) }
 
   tonight = "Tonight: {form.line_count} trains and {game.list.size.with_noun("word", "words")}"
-  centered(edit frame, 20, tonight, ink(gray))
+  centered(edit frame, 21, tonight, ink(gray))
   if skipped_words > 0 {
     left_out = "({skipped_words.with_commas()} left out, as too long or not A to Z)"
-    centered(edit frame, 21, left_out, ink(gray))
+    centered(edit frame, 22, left_out, ink(gray))
   }
 
-  centered(edit frame, 22, "Press Enter to begin, or q to quit", bold(green))
+  centered(edit frame, 23, "Press Enter to begin, or q to quit", bold(green))
 }
 
 // The chosen form is in brackets, so that it shows without colors.
@@ -166,8 +176,30 @@ fn draw_closing(edit frame: Frame, finished: Poem, save: SaveStatus) {
       centered(edit frame, save_row, "The poem isn't saved yet. Leaving tries again.", bold(red))
     }
   }
+}
 
-  centered(edit frame, help_row, "All change, please. Press q to leave.", ink(gray))
+fn closing_help(state: App) -> Text {
+  help = "All change, please. Press q to leave."
+  if not state.can_call_back() { return help }
+
+  // Nothing else on this screen shows a pause, in which u does nothing.
+  keys = if state.scene is :paused { "p, then u," } else { "u" }
+  "{help} Or {keys} to call back."
+}
+
+fn draw_call_back(edit frame: Frame, state: App) {
+  game = state.evening
+  (text, color) = if not game.has_call_back {
+    ("Your call-back (u) is used.", gray)
+  } else if game.is_over() and not state.can_call_back() {
+    ("It's too late for your call-back (u).", gray)
+  } else if game.train() == game.poem.form.line_count - 1 {
+    ("You have your call-back (u), until the last row saves the poem.", cream)
+  } else {
+    ("You have your call-back (u).", cream)
+  }
+
+  centered(edit frame, call_back_row, text, ink(color))
 }
 
 fn draw_header(edit frame: Frame, so_far: Poem, train: Size) {

@@ -163,7 +163,7 @@ test "a larger terminal shows the same board in its middle" {
   expect middle == cells(draw(state, (72, 24)))
 }
 
-type Step = left | right | brake | clear | send | pause | wait(u8) | miss_train
+type Step = left | right | brake | clear | send | pause | call_back | wait(u8) | miss_train
 
 test "whatever is pressed, the lit flaps are those that a listed word fits" (steps: List<Step>) {
   // Most letters fit at first, so that random catches get somewhere.
@@ -177,6 +177,7 @@ test "whatever is pressed, the lit flaps are those that a listed word fits" (ste
       :clear => state.press(:backspace)
       :send => state.press(:enter)
       :pause => state.press(:char('p'))
+      :call_back => state.press(:char('u'))
       :wait(ticks) => run_for(edit state, ticks)
       :miss_train => run_for(edit state, 1900)
     }
@@ -359,7 +360,140 @@ test "the welcome screen shows the choice, and the chosen form's scheme, trains 
   )
   lines = plain_lines(App { evening: evening_with("sea", form: form), skipped_words: 2 })
   choice = "←→ choose a form: free limerick ballad terza sonnet"
-  expect lines[12] == choice.replace(form.name, "[{form.name}]") and lines[13] == scheme
-  expect lines[15..19].any(line => line.ends_with(reward))
-  expect lines[20] == "Tonight: {trains} trains and 1 word" and lines[21].starts_with("(2 left out")
+  expect lines[14] == choice.replace(form.name, "[{form.name}]") and lines[15] == scheme
+  expect lines[17..21].any(line => line.ends_with(reward))
+  expect lines[21] == "Tonight: {trains} trains and 1 word" and lines[22].starts_with("(2 left out")
+  expect lines[11] == "Once an evening, u calls back the latest row for another try."
+  expect lines[23] == "Press Enter to begin, or q to quit"
+}
+
+const has_call_back = "You have your call-back (u)."
+const used_call_back = "Your call-back (u) is used."
+
+test "the screen shows the call-back in play, in a pause and as a train crosses" {
+  var state = after_sending(each(Form.all), "moon")
+  is_used = each(false, true)
+  if is_used { state.press(:char('u')) }
+  expected = if is_used { used_call_back } else { has_call_back }
+  expect plain_lines(state)[20] == expected
+  state.press(:char('p'))
+  expect plain_lines(state)[20] == expected
+  state.press(:char('p'))
+  run_for(edit state, state.evening.ticks_left())
+  expect state.scene is :crossing(_) and plain_lines(state)[20] == expected
+}
+
+test "the screen warns that the last row ends the call-back, and then says that it has" {
+  var state = after_sending(:limerick, "moon june night kite")
+  expect plain_lines(state)[20] == "You have your call-back (u), until the last row saves the poem."
+  run_for(edit state, state.evening.ticks_left())
+  state.save = :saved
+  expect plain_lines(state)[20] == "It's too late for your call-back (u)."
+}
+
+test "the closing screen offers the call-back while there's nothing in the file" {
+  var state = after_sending(:limerick, "- - - - -")
+  expect plain_lines(state)[23] == "All change, please. Press q to leave. Or u to call back."
+  state.pause()
+  expect plain_lines(state)[23].ends_with(" Or p, then u, to call back.")
+  for key in "pu".chars { state.press(:char(key)) }
+  expect plain_lines(state)[0] == "POEMS NOW DEPARTING Train 5 of 5 Score 0"
+  send(edit state, "-")
+  expect plain_lines(state)[23] == "All change, please. Press q to leave."
+}
+
+const short_list = """
+  oon: moon june soon spoon
+  ight: night kite light
+  ain: rain train lane
+  inge: orange
+  """
+
+fn from_short_list(form: Form, rows: Str) -> App {
+  var state = App { evening: evening_with(short_list, 5, form), scene: :playing }
+  send(edit state, rows)
+  state
+}
+
+fn has_total(state: App, total: Str) -> Bool {
+  state.evening.poem.text()?.ends_with("\n\n({total})\n") == true
+}
+
+test "a call-back mends a broken limerick" {
+  var state = from_short_list(:limerick, "moon night")
+  expect plain_lines(state)[0].ends_with("Score 41") and screen(state).contains("is broken.")
+  state.press(:char('u'))
+  expect plain_lines(state)[..5] == [
+    "POEMS NOW DEPARTING Train 2 of 5 Score 16",
+    "The limerick is unbroken. Rhyme with MOON.",
+    "A 18:05 The guard is whistling moon +16",
+    "A 18:36 The rails are humming ········",
+    "",
+  ]
+  expect plain_lines(state)[20] == used_call_back
+  send(edit state, "june night kite spoon")
+  expect has_total(state, "limerick, kept, 205 points")
+  expect state.evening.poem.title() == "The 20:09 to Spoon"
+}
+
+test "a call-back unsets a rhyme that nothing could answer" {
+  var state = from_short_list(:limerick, "moon june orange")
+  expect screen(state).contains("No answer to ORANGE is left.")
+  run_for(edit state, 400)
+  state.press(:char('u'))
+  expect plain_lines(state)[..2]
+    == ["POEMS NOW DEPARTING Train 3 of 5 Score 48", "The limerick is unbroken."]
+  expect not has_pink(state) and 25ms * state.evening.ticks_left() == 42s
+  send(edit state, "night kite")
+  expect state.evening.poem.lines.map(line => "{line.word?.text else "-"}").join(" ")
+    == "moon june night kite"
+  expect has_total(state, "limerick, 105 points")
+}
+
+test "there's one call-back, and a press that does nothing doesn't use it" {
+  var state = from_short_list(:free, "")
+  first = screen(state)
+  state.press(:char('u'))
+  expect screen(state) == first
+  send(edit state, "moon june")
+  expect plain_lines(state)[0].ends_with("Score 48")
+  for _ in 0..2 { state.press(:char('u')) }
+  expect plain_lines(state)[0].ends_with("Score 16") and plain_lines(state)[2].ends_with("moon +16")
+  send(edit state, "june rain")
+  last = screen(state)
+  state.press(:char('u'))
+  expect screen(state) == last and has_total(state, "64 points")
+}
+
+test "a word that's on the board is judged afresh after a call-back" {
+  var state = from_short_list(:limerick, "moon june")
+  catch_letters(edit state.evening, "soon")
+  expect plain_lines(state)[17] == "SOON breaks the form! Enter sends it for 16."
+  state.press(:char('u'))
+  expect [0, 1, 2, 3].all(column => flap_style(draw(state, (72, 24)), column).reverse)
+  expect plain_lines(state)[17] == "SOON answers the rhyme! Enter sends it for 32."
+}
+
+test "a call-back goes back into the verse before, with its lines and its lights" {
+  var state = from_short_list(:free, "moon night rain june")
+  expect plain_lines(state)[0].ends_with("Train 5 of 12 Score 89")
+  state.press(:char('u'))
+  expect plain_lines(state)[..6] == [
+    "POEMS NOW DEPARTING Train 4 of 12 Score 57",
+    "",
+    "18:05 The guard is whistling moon +16",
+    "18:36 The rails are humming night +25",
+    "19:07 In the quiet car, only rain +16",
+    "19:38 The night mail carries ········",
+  ]
+
+  var colors = Map<u8, tui.Color>()
+  while colors.size < 26 {
+    colors[state.evening.row.flaps[0].letter] = flap_style(draw(state, (72, 24)), 0).color
+    state.tick()
+  }
+
+  for (color, letters) in [(paint.pink, "jklst"), (paint.green, "mnor")] {
+    expect colors.keys().filter(letter => colors.get(letter) == color).sorted() == letters.bytes
+  }
 }
