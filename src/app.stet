@@ -85,6 +85,9 @@ pub fn App.press(edit self, key: Key) {
   claim calls_back or @evening.has_call_back == old @evening.has_call_back
   claim if key is :char('u' | 'U') and not calls_back { identical(self, old self) }
 
+  // A call-back drops a save that a lock has kept out, and no other key affects the save.
+  claim if calls_back { @save is :not_due } else { identical(@save, old @save) }
+
   // No key takes back a poem that's been saved.
   claim if old @save is :saved and (old @evening).is_over() {
     @save is :saved and identical(@evening.poem, old @evening.poem)
@@ -183,6 +186,9 @@ pub fn App.tick(edit self) {
   // Time never takes a stopped letter, except with a train that writes the row into the poem.
   claim @evening.row.stops() == (old @evening.row).stops()
     or @evening.train() == old @evening.train() + 1
+
+  // Time neither uses the call-back nor gives it back.
+  claim @evening.has_call_back == old @evening.has_call_back
 
   // No time passes on the welcome screen, in a pause or while a train crosses.
   claim if old @scene is :playing and not (old @evening).is_over() {

@@ -204,6 +204,13 @@ pub fn Evening.call_back(edit self) {
   require @can_call_back()
   claim is_called_back(old self, self)
 
+  // The poem is the very one that the row departed from, so it's scored and judged as that was.
+  claim every earlier: Poem {
+    if earlier.form == @poem.form and poem.has_one_more(earlier.lines, old @poem.lines) {
+      identical(@poem, earlier)
+    }
+  }
+
   @has_call_back = false
   @poem.remove_last()
   @ticks_waited = 0

@@ -34,19 +34,25 @@ pub type Poem { pub readonly form: Form, pub readonly lines: List<Line> = [] }
     if @lines[a].role is :sets and @lines[b].role is :sets { @form.letter(a) != @form.letter(b) }
   }
 
-  // Until the form breaks, each letter so far has its rhyme.
-  claim if @form is not :free and not @is_broken() {
+  // Until the form breaks, each line's letter has its rhyme, from that line or an earlier one.
+  claim if @form is not :free {
     every a in 0..@lines.size {
-      any b in 0..@lines.size {
-        @lines[b].role is :sets and @form.letter(a) == @form.letter(b)
+      any b in 0..=a {
+        @lines[b].role is :breaks
+          or (@lines[b].role is :sets and @form.letter(a) == @form.letter(b))
       }
     }
   }
 
-  // Judging each line as it comes gives the same verdict as reading the poem whole.
-  claim if @form is not :free and has_one_sound_per_word(@lines) {
-    @is_broken() == not follows_scheme(@form, @lines)
+  // Judging each line as it comes gives the same verdict as reading the poem whole. That's so up to
+  // any line, since the latest can be taken out.
+  claim every count in 0..=@lines.size { is_judged_rightly(@form, @lines[..count]) }
+
+spec fn is_judged_rightly(form: Form, lines: [Line]) -> Bool {
+  if form is not :free and has_one_sound_per_word(lines) {
+    lines.any(line => line.role is :breaks) == not follows_scheme(form, lines)
   }
+}
 
 pub spec fn has_one_more(fewer: [Line], more: [Line]) -> Bool {
   more.size == fewer.size + 1 and fewer.is_prefix_of(more)
@@ -167,6 +173,8 @@ pub fn Poem.add(edit self, opening: Str, word: Word?) {
     == if word is some(found) { (old self).points_for(found) } else { 0 }
   claim if word is some(found) { @lines[old @lines.size].role == (old self).role_of(found) }
 
+  spec earlier = @lines
+  prove is_judged_rightly(@form, earlier) by { prove earlier[..earlier.size] == earlier }
   @lines.push(
     if word is some(finished) {
       Line { opening, word, role: @role_of(finished), points: @points_for(finished) }
@@ -174,6 +182,11 @@ pub fn Poem.add(edit self, opening: Str, word: Word?) {
       Line { opening, word, role: if @form is :free { :plain } else { :breaks }, points: 0 }
     }
   )
+
+  prove is_judged_rightly(@form, @lines)
+  prove every count in 0..=@lines.size {
+    @lines[..count] == if count == @lines.size { @lines } else { earlier[..count] }
+  }
 }
 
 // The score, the rhymes and the verdict are all read from the lines, so nothing else needs undoing.
