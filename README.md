@@ -21,6 +21,7 @@ It needs a terminal of at least 72 by 24.
 | Space | catches the flap under the brake, or lets it go |
 | Enter | sends a finished word without waiting for the train |
 | x or Backspace | lets every flap go |
+| u | calls back the latest row to depart, once an evening |
 | p or Esc | pauses |
 | Ctrl-Z | pauses, and goes to the shell |
 | q or Ctrl-C | leaves, and saves the poem |
@@ -53,6 +54,11 @@ With a scheme, every listed word still scores its length squared, but only an an
 
 The screen names the word to rhyme with, and says what a finished word would do before you send it. Write every line without breaking the form, and it's **kept**. That earns the bonus, and the poem ends with a total such as `(ballad, kept, 450 points)`.
 
+## The call-back
+Once an evening, in any form, u calls back the latest row to depart, even while its train is crossing. The line leaves the poem, with its points and whatever it set, answered or broke, and its train comes again with all of its time. The board stays as it is. It costs nothing, and the form can still be kept. The screen shows whether you still have it.
+
+It does nothing in a pause, or while the terminal is too small. It's also too late once the last row has saved the poem, which happens as that row departs, so check your last word before you send it.
+
 ## Your own words
     printf 'owl howl prowl\noon: moon june  # these rhyme by ear\n' > mine.txt
     tmp/main --words mine.txt
@@ -67,6 +73,7 @@ Each of these says where its proof stops.
 - **The lights.** A letter is given a light and a capital exactly when some listed word fits it and every letter that's stopped, and that's never out of date. It's pink exactly when such a word would score double on this line, and otherwise green. A stopped flap is red exactly when no word fits. The count of words that fit is right, and any suggestion is a listed word that fits. That each letter, its color and the brake are drawn in the right place is only tested, and so are the colors while a train crosses.
 - **The score.** A row that departs has a word in the poem exactly when its stopped letters spell a listed one. That word scores as described above, and any other row scores nothing. Which words rhyme is only tested.
 - **The forms.** A poem's total says "kept" exactly when the poem has a scheme, every line of that has a word, no word repeats, and its lines rhyme just where their letters match. Just then its score has a bonus, once, of 10 points a line. Each form's scheme and verses are only tested.
+- **The call-back.** u calls a row back exactly when one has departed, the call-back is unused, the game isn't paused, short of room or leaving, and no save has succeeded or failed for anything but a lock. The poem is then just what it was before that row, the flaps and the brake are untouched, and the train's wait starts again. Nothing else takes a line out or uses the call-back, nothing changes a line, and nothing gives the call-back back. That the train shows the same time and announcement, and that a save which a lock kept out wrote nothing, are only tested.
 - **The trains.** The first comes after 1,800 ticks of play, and each later one takes 60 fewer. No tick counts on the welcome screen, in a pause or while a train crosses. That a `local` tick lasts 25 ms, which makes those 45 and 1.5 seconds, is only tested.
 - **The poem.** If it has a word, its text has every line, once and in order, in its form's verses. Once the last row has departed, its save is tried before the next frame. When the game ends, a finished word on the board is added, and either that whole text has been saved or the exit code is 1. No save follows one that succeeded, and the closing screen is told that the poem is saved exactly when it is. Every save comes before the screen is given back, and each try's wait for a locked file has a limit. The title, which file it goes to, printing it, when the last row's save gives up, that the try after a failed save doesn't repeat the poem, and what the closing screen shows are only tested.
 - **Earlier poems.** The only way that the program changes a file is by Stet's call for adding to its end. The check at the start only opens it, or creates it empty. A full disk, and two players who save at once, are only tested.
@@ -78,7 +85,7 @@ Each of these says where its proof stops.
 - That Ctrl-Z or too small a terminal pauses the game, and that it doesn't rush after a stall.
 - That a paste is ignored, that one with no end is over after 2 quiet seconds, and that Ctrl-C leaves whatever came before it.
 - That a seed and a form give the same evening however the form was chosen, that a seed's free verse is what it was before there were forms, and that no two announcements are alike.
-- The rest of the screen: the large letters, the choice of form, the verse, the word to answer, how many words could answer it, what a finished word would do, the help and the coming train.
+- The rest of the screen: the large letters, the choice of form, the verse, the word to answer, how many words could answer it, what a finished word would do, the call-back, the help and the coming train.
 - That Ctrl-C, SIGINT, SIGTERM, SIGQUIT and a hangup end the game, and so save the poem, and that SIGTERM does so even if the terminal has frozen.
 
 SIGKILL or a power cut before the last row departs loses that evening's poem. So does a forced stop during a save, such as a second `kill -INT`.
