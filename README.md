@@ -66,16 +66,17 @@ It does nothing in a pause, or while the terminal is too small. It's also too la
 Words are separated by spaces or lines, and `#` begins a comment. Those of 1 to 8 letters from A to Z are used, and the welcome screen counts the rest. Words rhyme if they have the same name before a colon. Without one, a word's name is guessed from its spelling, as `oon` is for "spoon". That guess often misses, so name the rhymes that matter to you. The 2,516 built-in words all have their rhymes named, in src/words.txt.
 
 ## What's proved
-Each of these says where its proof stops.
+The proofs cover the game's rules, and what it decides to show. Reading keys from the terminal, drawing each thing in its place and keeping time by the clock are only tested. Any other gap is named beside its rule.
 
 - **The flaps.** No key or tick makes a flap skip a letter or go back, and no key turns one. A flap turns only from a letter that has been drawn. How fast each one spins is only tested.
-- **The keys.** During play, left and right move the brake one column their way, Space stops or frees just the flap under it, x and Backspace free them all, Enter sends a finished word, and p and Esc pause. On the welcome screen, left and right go through the forms in order, and after that no key changes the form. Moving, pausing and waiting never free a flap, until a train takes the row. A key acts on the very state that was last drawn, and the flaps turn only after a look for keys has found none. Reading keys from the terminal, and getting each frame to it, are only tested.
-- **The lights.** A letter is given a light and a capital exactly when some listed word fits it and every letter that's stopped, and that's never out of date. It's pink exactly when such a word would score double on this line, and otherwise green. A stopped flap is red exactly when no word fits. The count of words that fit is right, and any suggestion is a listed word that fits. That each letter, its color and the brake are drawn in the right place is only tested, and so are the colors while a train crosses.
+- **The keys.** During play, left and right move the brake one column, Space stops or frees just the flap under it, x and Backspace free them all, Enter sends a finished word, and p and Esc pause. Moving, pausing and waiting never free a flap, until a train takes the row. On the welcome screen, left and right go through the forms in order, and after that no key changes the form. No flap turns between the last frame and the key that acts on it, or while a key is found waiting.
+- **The lights.** A letter is given a light and a capital exactly when some listed word fits it and every letter that's stopped, and that's never out of date. It's pink exactly when such a word would score double on this line, and otherwise green. A stopped flap is red exactly when no word fits. The count of words that fit is right, and any suggestion is a listed word that fits. The colors while a train crosses are only tested.
 - **The score.** A row that departs has a word in the poem exactly when its stopped letters spell a listed one. That word scores as described above, and any other row scores nothing. Which words rhyme is only tested.
 - **The forms.** A poem's total says "kept" exactly when the poem has a scheme, every line of that has a word, no word repeats, and its lines rhyme just where their letters match. Just then its score has a bonus, once, of 10 points a line. Each form's scheme and verses are only tested.
-- **The call-back.** u calls a row back exactly when one has departed, the call-back is unused, the game isn't paused, short of room or leaving, and no save has succeeded or failed for anything but a lock. The poem is then just what it was before that row, the flaps and the brake are untouched, and the train's wait starts again. Nothing else takes a line out or uses the call-back, nothing changes a line, and nothing gives the call-back back. That the train shows the same time and announcement, and that a save which a lock kept out wrote nothing, are only tested.
-- **The trains.** The first comes after 1,800 ticks of play, and each later one takes 60 fewer. No tick counts on the welcome screen, in a pause or while a train crosses. That a `local` tick lasts 25 ms, which makes those 45 and 1.5 seconds, is only tested.
-- **The poem.** If it has a word, its text has every line, once and in order, in its form's verses. Once the last row has departed, its save is tried before the next frame. When the game ends, a finished word on the board is added, and either that whole text has been saved or the exit code is 1. No save follows one that succeeded, and the closing screen is told that the poem is saved exactly when it is. Every save comes before the screen is given back, and each try's wait for a locked file has a limit. The title, which file it goes to, printing it, when the last row's save gives up, that the try after a failed save doesn't repeat the poem, and what the closing screen shows are only tested.
+- **The call-back.** Once a row has departed, u calls it back, unless the call-back is used, the game is paused or ending, the terminal is too small, or the poem may already be in the file. The poem is then just what it was before that row, the flaps and the brake are untouched, and the train's count of ticks starts again. That happens at most once, nothing else uses it up, and no other line is ever taken out or changed. That the train shows the same time and announcement is only tested, and so is telling whether a failed save may have reached the file.
+- **The trains.** The first comes after 1,800 ticks of play, and each later one takes 60 fewer. At the `local` pace that's meant to be 45 seconds, and 1.5 fewer. A tick does nothing to the wait on the welcome screen, in a pause or while a train crosses. When each tick comes isn't proved: a flood of input holds ticks up, even in a pause, and making them up afterward can bring a train early (see REVIEWS.md).
+- **The poem.** If it has a word, its text has every line, once and in order, in its form's verses. When the game ends, a finished word on the board is added first. The title and printing the poem are only tested.
+- **Saving.** When the game ends, either the whole of that text has been saved or the exit code is 1. A save is tried as soon as the last row departs, none follows one that succeeded, and the game counts the poem as saved exactly when it is. Saving comes before the screen is given back, and no one try waits over 5 seconds for a locked file. Which file it goes to, when the last row's save gives up, and that the try after a failed save doesn't repeat the poem are only tested.
 - **Earlier poems.** The only way that the program changes a file is by Stet's call for adding to its end. The check at the start only opens it, or creates it empty. A full disk, and two players who save at once, are only tested.
 - **A huge terminal.** No frame is over 1,000 wide or high, whatever size the terminal reports.
 - **Crashes.** No bad index or arithmetic in the game's own code can crash it, short of a counter running out. One thing is checked at run time instead: that a crossing train has a line to show.
@@ -85,7 +86,7 @@ Each of these says where its proof stops.
 - That Ctrl-Z or too small a terminal pauses the game, and that it doesn't rush after a stall.
 - That a paste is ignored, that one with no end is over after 2 quiet seconds, and that Ctrl-C leaves whatever came before it.
 - That a seed and a form give the same evening however the form was chosen, that a seed's free verse is what it was before there were forms, and that no two announcements are alike.
-- The rest of the screen: the large letters, the choice of form, the verse, the word to answer, how many words could answer it, what a finished word would do, the call-back, the help and the coming train.
+- The rest of the screen: the closing screen, the large letters, the choice of form, the verse, the word to answer, how many words could answer it, what a finished word would do, the call-back, the help and the coming train.
 - That Ctrl-C, SIGINT, SIGTERM, SIGQUIT and a hangup end the game, and so save the poem, and that SIGTERM does so even if the terminal has frozen.
 
 SIGKILL or a power cut before the last row departs loses that evening's poem. So does a forced stop during a save, such as a second `kill -INT`.
