@@ -6,6 +6,7 @@ import server/scenarios {
   HostProcess, becomes_true, read_file, run_command, start_command, wait, write_file,
 }
 import ./evening { rhyming_list }
+import ./view { short_list }
 
 fn screen(game: HostProcess) -> Text {
   var pane = tui.Pane.new(80, 24, 0)
@@ -1041,5 +1042,70 @@ test "a word that's still stopped after a call-back takes that line on leaving" 
 
 
       """
+  })
+}
+
+fn start_limerick(list: [u8] = short_list) -> HostProcess {
+  write_file("list", list)
+  start_game("--words list --seed 5 --form limerick")
+}
+
+// Leaves the row alone, and checks that it's wiped within a tenth of a second of `due`.
+fn expect_train_at(game: HostProcess, due: MonotonicTime) {
+  train = copy screen(game).lines()[0]
+  wait(due - 100ms - Clock.monotonic())
+  shown = screen(game)
+  expect shown.lines()[0] == train and not shown.contains("leaves empty")
+  wait(200ms)
+  expect screen(game).contains("leaves empty")
+}
+
+test "p or Esc during a crossing holds the next train, with all of its time" with scenarios {
+  set_time_limit(120s)
+  scenarios.run(main, autostart: false, () => {
+    game = start_limerick()
+    spell(game, "moon")
+    game.type_text("\r")
+    wait(300ms)
+    game.type_text(each("p", "P", "\x1b"))
+    wait(3m)
+    for part in ["Held at a signal", "Train 2 of 5   Score 16", "The limerick is unbroken."] {
+      expect screen(game).contains(part)
+    }
+
+    game.type_text("p")
+    expect_train_at(game, Clock.monotonic() + 43500ms)
+  })
+}
+
+test "Esc during a wiped row's crossing pauses, and keeps the call-back for later" with scenarios {
+  set_time_limit(120s)
+  scenarios.run(main, autostart: false, () => {
+    game = start_limerick()
+    wait(45300ms)
+    expect screen(game).contains("The 18:05 leaves empty.")
+    for keys in ["\x1b", "u"] {
+      game.type_text(keys)
+      wait(200ms)
+      expect screen(game).contains("Held at a signal") and screen(game).contains("Train 2 of 5")
+    }
+
+    game.type_text("pu")
+    wait(100ms)
+    expect screen(game).contains("Train 1 of 5") and screen(game).contains("is unbroken.")
+  })
+}
+
+test "p during the last crossing shows the closing screen, and the poem is saved once"
+    with scenarios {
+  set_time_limit(120s)
+  scenarios.run(main, autostart: false, () => {
+    game = start_limerick()
+    spell(game, "moon june night kite spoon")
+    game.type_text("\rp")
+    wait(100ms)
+    expect screen(game).contains("The poem is saved.")
+    game.type_text("q")
+    expect game.wait_for_exit(1s) == 0 and read_file("poems.txt") == kept_limerick
   })
 }

@@ -402,7 +402,7 @@ test "the closing screen offers the call-back while there's nothing in the file"
   expect plain_lines(state)[23] == "All change, please. Press q to leave."
 }
 
-const short_list = """
+pub const short_list = """
   oon: moon june soon spoon
   ight: night kite light
   ain: rain train lane
