@@ -29,6 +29,8 @@ pub data App {
 // The board is showing, and the keys work on it.
 spec fn App.is_in_play(self) -> Bool { @scene is :playing and @has_room }
 
+spec fn App.is_running(self) -> Bool { @scene is not :welcome | :paused and @has_room }
+
 spec fn App.is_choosing(self) -> Bool { @scene is :welcome and @has_room }
 
 // The player has a call-back and a row to use it on, isn't paused or leaving, and no save has got
@@ -93,8 +95,10 @@ pub fn App.press(edit self, key: Key) {
     @save is :saved and identical(@evening.poem, old @evening.poem)
   }
 
-  // Esc and p pause the game.
-  claim if (old self).is_in_play() and key is :escape | :char('p' | 'P') { @scene is :paused }
+  // Once the evening has begun, Esc and p pause it wherever it has got to, and at no cost.
+  claim if (old self).is_running() and key is :escape | :char('p' | 'P') {
+    @scene is :paused and identical(@evening, old @evening)
+  }
 
   // Wherever the player is, q leaves, and no other key does.
   claim @has_quit == (old @has_quit or key is :char('q' | 'Q'))
