@@ -16,6 +16,7 @@ Should the last row wait for a call-back before it's saved? The call-back's tick
 10. In every form, my poem is saved whole and once, however I leave.
 11. After a call-back, the poem is scored and judged exactly as if that row had never departed.
 12. At most one row is called back in an evening, and no other line ever changes.
+13. I can pause during any row or crossing.
 
 ## Other rules
 - A word starts in the first column. A row spells a word only if no flap beyond that word is stopped.
@@ -28,7 +29,8 @@ Should the last row wait for a call-back before it's saved? The call-back's tick
 - A row is cleared as it departs, so a call-back while its train is crossing finds every flap free and the brake in the first column.
 - The last row can be called back only while none of the poem can be in the file: it has no words, or a lock has kept the save out. That drops the save, and the next last row starts a new one. After any other failed save it's too late, since the disk may have kept the row.
 - u does nothing after q, while the game is still waiting for a lock.
-- The game pauses at Ctrl-Z, or when the terminal is too small, even while a train is crossing. After a stop from outside, it carries on where it was.
+- The game also pauses when the terminal is too small. After a stop from outside, it carries on where it was.
+- Any pause ends a crossing at once, with all of the next train's time left. After the last row it shows the closing screen, and doesn't affect the save.
 - A terminal's width or height above 1,000 is treated as 1,000.
 - A wiped row leaves its announcement trailing off in "...". A poem is named after its best word, and one with no words isn't saved, and nothing is said about saving it.
 - A finished word that's on the board when the player leaves goes into the poem.

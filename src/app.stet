@@ -136,6 +136,7 @@ pub fn App.press(edit self, key: Key) {
     :welcome if is_left(key) => @evening.choose(@evening.poem.form.previous())
     :welcome if is_right(key) => @evening.choose(@evening.poem.form.next())
     :playing | :crossing(_) if key is :char('u' | 'U') => @call_back()
+    :playing | :crossing(_) if key is :escape | :char('p' | 'P') => @pause()
     :playing => @play(key)
     :welcome | :paused | :crossing(_) => {}
   }
@@ -151,7 +152,6 @@ fn App.play(edit self, key: Key) {
     :char(' ') => @evening.pull_brake()
     :backspace | :char('x' | 'X') => @evening.release_all()
     :enter => @watch_for_train((edit game) => game.send())
-    :escape | :char('p' | 'P') => @pause()
     else => {}
   }
 }

@@ -28,7 +28,7 @@ test "the game waits while the terminal is too small, and until the player is re
   expect state.scene is :paused and state.evening.ticks_waited == 0
 }
 
-test "a crossing train takes no keys, and no time from the next" {
+test "Space catches nothing while a train crosses, and the next train loses no time" {
   var state = playing("sea")
   catch_letters(edit state.evening, "sea")
   state.press(:enter)
