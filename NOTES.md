@@ -1,8 +1,5 @@
 # Notes
 
-## Open questions
-Should the last row wait for a call-back before it's saved? The call-back's ticket lets me press u "at any time" after a row departs. But it also has an evening without u save as before, which is the moment that the last row departs. Calling that row back would then take the poem out of the file or save it twice, against rules 5, 6 and 10. So for now u does nothing once the poem is, or may be, in the file. Putting the save off would give the last row its second chance, but a kill or a power cut meanwhile would lose the poem.
-
 ## Rules that must always hold
 1. A flap only ever moves on to the next letter, from A to Z and round again. It never skips or goes back.
 2. I catch exactly the letter that I see under the brake, and it stays until I let it go or the row departs.
