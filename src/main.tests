@@ -1109,3 +1109,35 @@ test "p during the last crossing shows the closing screen, and the poem is saved
     expect game.wait_for_exit(1s) == 0 and read_file("poems.txt") == kept_limerick
   })
 }
+
+// Presses the board's keys on the closing screen, and then calls the last row back.
+fn expect_free_board_behind_closing(game: HostProcess) {
+  expect screen(game).contains("All change, please.")
+  game.type_text(" dd \ru")
+  wait(100ms)
+  lines = screen(game).lines().map(line => copy line.trim())
+  expect lines[0].contains("Train 5 of 5") and lines[6].ends_with(" ········")
+  expect lines[12].starts_with("║")  // The brake is in the first column.
+}
+
+test "the closing screen of an evening with no words catches no letter" with scenarios {
+  set_time_limit(120s)
+  scenarios.run(main, autostart: false, () => {
+    game = start_limerick("a b c d e f g h i j k l m n o p q r s t u v w x y z")
+    wait(220s)
+    expect_free_board_behind_closing(game)
+    game.type_text("q")
+    expect game.wait_for_exit(1s) == 0 and read_file("poems.txt") == ""
+    expect not has_printed(game, "The 20:09 to") and not has_printed(game, "Saved")
+  })
+}
+
+test "the closing screen catches no letter while a lock keeps the poem out" with scenarios {
+  scenarios.run(main, autostart: false, () => {
+    game = reach_last_train(:limerick)
+    _turn = io.lock("poems.txt")
+    game.type_text(" \r")
+    wait(each(2s, 6s))  // The save is still waiting, or has given up.
+    expect_free_board_behind_closing(game)
+  })
+}
