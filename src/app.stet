@@ -27,7 +27,9 @@ pub data App {
 }
 
 // The board is showing, and the keys work on it.
-spec fn App.is_in_play(self) -> Bool { @scene is :playing and @has_room }
+pub spec fn App.is_in_play(self) -> Bool {
+  @scene is :playing and @has_room and not @evening.is_over()
+}
 
 spec fn App.is_running(self) -> Bool { @scene is not :welcome | :paused and @has_room }
 
@@ -51,6 +53,9 @@ pub fn App.press(edit self, key: Key) {
 
   // Only time turns a flap.
   claim row.has_same_letters(old @evening.row, @evening.row)
+
+  // No key stops or frees a flap, or moves the brake, unless the board is showing.
+  claim (old self).is_in_play() or identical(@evening.row, old @evening.row)
 
   // Space stops the flap that's under the brake, on the letter that it's showing.
   claim if (old self).is_in_play() and key == :char(' ') {
@@ -109,6 +114,11 @@ pub fn App.press(edit self, key: Key) {
     evening.differs_only_in_form(old @evening, @evening)
   } else if not (old self).is_in_play() and not calls_back {
     identical(@evening, old @evening)
+  }
+
+  // After the last row, only the keys that pause, call back or leave do anything.
+  claim if (old @evening).is_over() and old @scene is not :welcome {
+    key is :escape | :char('p' | 'P' | 'u' | 'U' | 'q' | 'Q') or identical(self, old self)
   }
 
   // Once the evening has begun, its form is fixed.

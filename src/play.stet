@@ -67,9 +67,11 @@ fn Keyboard.next(edit self) -> Input {
 // It writes nothing as it ends, since a frozen terminal would keep the poem from being saved.
 // `terminal.full_screen` turns the display's modes off afterward.
 pub fn run(edit state: App, tick: Duration, poems: Path) -> Ending {
-  // A key acts on the very state that was last drawn.
+  // A key acts on the very state that was last drawn, which knows whether that frame had room.
   claim before App.press(pressed, _) {
-    last view.draw(drawn, _) returned _ and identical(drawn, pressed)
+    last view.draw(drawn, size) returned _
+      and identical(drawn, pressed)
+      and pressed.has_room == view.has_room(size)
   }
 
   // A flap turns only from a letter that was drawn, so none goes by unseen.

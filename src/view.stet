@@ -23,6 +23,9 @@ pub fn draw(state: App, size: (Int, Int)) -> Frame {
   // The frame fills the terminal, up to 1,000 each way.
   claim result.columns == size.0.clamp(0, 1000) and result.rows == size.1.clamp(0, 1000)
 
+  // Whenever the keys work on the board, it's drawn.
+  claim if state.is_in_play() and has_room(size) { board_view.draw called }
+
   var frame = paint.blank(size)
   if not has_room(size) {
     frame.put(0, 0, "The board needs {paint.columns} by {paint.rows}.", ink(cream))
