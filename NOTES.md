@@ -14,6 +14,7 @@
 11. After a call-back, the poem is scored and judged exactly as if that row had never departed.
 12. At most one row is called back in an evening, and no other line ever changes.
 13. I can pause during any row or crossing.
+14. No key stops or frees a flap, or moves the brake, unless I can see the board.
 
 ## Other rules
 - A word starts in the first column. A row spells a word only if no flap beyond that word is stopped.
@@ -28,6 +29,7 @@
 - u does nothing after q, while the game is still waiting for a lock.
 - The game also pauses when the terminal is too small. After a stop from outside, it carries on where it was.
 - Any pause ends a crossing at once, with all of the next train's time left. After the last row it shows the closing screen, and doesn't affect the save.
+- Enter, Space or p ends a pause. On the closing screen only p does, since the keys that move, catch, clear or send do nothing there.
 - A terminal's width or height above 1,000 is treated as 1,000.
 - A wiped row leaves its announcement trailing off in "...". A poem is named after its best word, and one with no words isn't saved, and nothing is said about saving it.
 - A finished word that's on the board when the player leaves goes into the poem.

@@ -69,7 +69,7 @@ Words are separated by spaces or lines, and `#` begins a comment. Those of 1 to 
 The proofs cover the game's rules, and what it decides to show. Reading keys from the terminal, drawing each thing in its place and keeping time by the clock are only tested. Any other gap is named beside its rule.
 
 - **The flaps.** No key or tick makes a flap skip a letter or go back, and no key turns one. A flap turns only from a letter that has been drawn. How fast each one spins is only tested.
-- **The keys.** During play, left and right move the brake one column, Space stops or frees just the flap under it, x and Backspace free them all, and Enter sends a finished word. During any row or crossing, p and Esc pause, and take no time from a train. Moving, pausing and waiting never free a flap, until a train takes the row. On the welcome screen, left and right go through the forms in order, and after that no key changes the form. No flap turns between the last frame and the key that acts on it, or while a key is found waiting.
+- **The keys.** During play, left and right move the brake one column, Space stops or frees just the flap under it, x and Backspace free them all, and Enter sends a finished word. During any row or crossing, p and Esc pause, and take no time from a train. No key stops or frees a flap, or moves the brake, unless the board has been drawn, and on the closing screen those keys do nothing. Moving, pausing and waiting never free a flap, until a train takes the row. On the welcome screen, left and right go through the forms in order, and after that no key changes the form. No flap turns between the last frame and the key that acts on it, or while a key is found waiting.
 - **The lights.** A letter is given a light and a capital exactly when some listed word fits it and every letter that's stopped, and that's never out of date. It's pink exactly when such a word would score double on this line, and otherwise green. A stopped flap is red exactly when no word fits. The count of words that fit is right, and any suggestion is a listed word that fits. The colors while a train crosses are only tested.
 - **The score.** A row that departs has a word in the poem exactly when its stopped letters spell a listed one. That word scores as described above, and any other row scores nothing. Which words rhyme is only tested.
 - **The forms.** A poem's total says "kept" exactly when the poem has a scheme, every line of that has a word, no word repeats, and its lines rhyme just where their letters match. Just then its score has a bonus, once, of 10 points a line. Each form's scheme and verses are only tested.

@@ -142,13 +142,14 @@ pub fn App.press(edit self, key: Key) {
   if key is :char('q' | 'Q') { @has_quit = true }
   if not @has_room { return }
   match @scene {
+    :paused if @evening.is_over() and key is :enter | :char(' ') => {}
     :welcome | :paused if key is :enter | :char(' ' | 'p' | 'P') => @scene = :playing
     :welcome if is_left(key) => @evening.choose(@evening.poem.form.previous())
     :welcome if is_right(key) => @evening.choose(@evening.poem.form.next())
     :playing | :crossing(_) if key is :char('u' | 'U') => @call_back()
     :playing | :crossing(_) if key is :escape | :char('p' | 'P') => @pause()
-    :playing => @play(key)
-    :welcome | :paused | :crossing(_) => {}
+    :playing if not @evening.is_over() => @play(key)
+    :welcome | :playing | :paused | :crossing(_) => {}
   }
 }
 

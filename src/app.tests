@@ -133,3 +133,12 @@ test "a second u neither takes another line nor stops a train" {
   state.press(:char('u'))
   expect state.scene is :crossing(_) and state.evening.train() == 1
 }
+
+test "only p ends a pause on the closing screen" {
+  var state = playing("sea")
+  run_for(edit state, 20_000)
+  for key in [Key.escape, :char(' '), :enter] { state.press(key) }
+  expect state.evening.is_over() and state.scene is :paused
+  state.press(:char('p'))
+  expect state.scene is :playing
+}
