@@ -1141,3 +1141,21 @@ test "the closing screen catches no letter while a lock keeps the poem out" with
     expect_free_board_behind_closing(game)
   })
 }
+
+// Sends moon, and leaves with june on the board. Returns the poem's total.
+fn total_for_moon_and_june(list: Str) -> Text {
+  game = start_limerick(list)
+  spell(game, "moon june")
+  game.type_text("q")
+  expect game.wait_for_exit(1s) == 0
+  saved = read_file("poems.txt") else panic("the file is gone")
+  saved.trim_end().lines().last() else panic("the poem wasn't saved")
+}
+
+test "a byte order mark or a no-break space doesn't split a rhyme" with scenarios {
+  set_time_limit(120s)
+  scenarios.run(main, autostart: false, () => {
+    list = each("\u{feff}oon: moon\r\n\u{feff}oon: june\r\n", "oon: moon\r\noon\u{a0}: june\r\n")
+    expect total_for_moon_and_june(list) == "(limerick, 48 points)"
+  })
+}

@@ -21,6 +21,11 @@ test "CR, CR LF and LF can be mixed, and each ends a rhyme's name" {
   expect parse(source).skipped == 0
 }
 
+test "a byte order mark or a no-break space separates words" {
+  source = "moon\u{feff}june\u{a0}owl"
+  expect entries(source) == "moon/oon june/une owl/owl" and parse(source).skipped == 0
+}
+
 test "entries that the board can't show are counted" {
   list = parse("platform platforms café don't 42 a")
   expect list.words.map(word => word.text) == ["platform", "a"] and list.skipped == 4
