@@ -81,16 +81,37 @@ table LineEnd | text: Str {
   cr          | "\r"
 }
 
-data ListLine { is_named: Bool, entries: List<Entry>, has_comment: Bool, end: LineEnd }
+table Space       | text: Str {
+  plain           | " "
+  tab             | "\t"
+  no_break        | "\u{a0}"
+  byte_order_mark | "\u{feff}"
+}
+
+// The spaces in a place that doesn't need any.
+type Gap = List<Space>
+
+fn spaces(gap: Gap) -> Text { gap.map(space => space.text).join("") }
+
+data ListLine {
+  indent: Gap,
+  is_named: Bool,
+  before_colon: Gap,
+  entries: List<(Space, Entry)>,
+  after_entries: Gap,
+  has_comment: Bool,
+  end: LineEnd,
+}
 
 test "a list has just the words that were written, each with its first sound" (
   lines: List<ListLine>,
 ) {
   var source = "", sounds = Map<Text, Text>(), skipped = 0
   for number, line in lines {
-    if line.is_named { source.add("Sound{number} :") }
-    for entry in line.entries {
-      source.add(" {entry.spelled}")
+    source.add(spaces(line.indent))
+    if line.is_named { source.add("Sound{number}{spaces(line.before_colon)}:") }
+    for (space, entry) in line.entries {
+      source.add("{space.text}{entry.spelled}")
       if entry.word is some(word) {
         if not sounds.has(word) {
           sounds[word] = if line.is_named { "sound{number}" } else { entry.guess }
@@ -100,6 +121,7 @@ test "a list has just the words that were written, each with its first sound" (
       }
     }
 
+    source.add(spaces(line.after_entries))
     if line.has_comment { source.add("# note: noon") }
     source.add(line.end.text)
   }
