@@ -63,7 +63,7 @@ It does nothing in a pause, or while the terminal is too small. It's also too la
     printf 'owl howl prowl\noon: moon june  # these rhyme by ear\n' > mine.txt
     tmp/main --words mine.txt
 
-Words are separated by spaces or lines, and `#` begins a comment. Those of 1 to 8 letters from A to Z are used, and the welcome screen counts the rest. Words rhyme if they have the same name before a colon. Without one, a word's name is guessed from its spelling, as `oon` is for "spoon". That guess often misses, so name the rhymes that matter to you. The 2,516 built-in words all have their rhymes named, in src/words.txt.
+Words are separated by spaces or lines, and `#` begins a comment. A byte order mark (U+FEFF) or a no-break space (U+00A0) counts as a space anywhere. Words of 1 to 8 letters from A to Z are used, and the welcome screen counts the rest. Words rhyme if they have the same name before a colon. Without one, a word's name is guessed from its spelling, as `oon` is for "spoon". That guess often misses, so name the rhymes that matter to you. The 2,516 built-in words all have their rhymes named, in src/words.txt.
 
 ## What's proved
 The proofs cover the game's rules, and what it decides to show. Reading keys from the terminal, drawing each thing in its place and keeping time by the clock are only tested. Any other gap is named beside its rule.

@@ -35,7 +35,8 @@ pub fn parse(source: Str) -> WordList {
   claim has_one_sound_each(result.words)
 
   var words = List<Word>(), seen = Set<Text>(), skipped = 0
-  for line in source.trim_prefix("\u{feff}").lower_ascii().split_in(line_ends) {
+  spaced = source.replace("\u{feff}", " ").replace("\u{a0}", " ")
+  for line in spaced.lower_ascii().split_in(line_ends) {
     invariant has_one_sound_each(words) and every word in words { seen.has(word.text) }
 
     (content, _) = line.cut('#')
