@@ -1159,3 +1159,25 @@ test "a byte order mark or a no-break space doesn't split a rhyme" with scenario
     expect total_for_moon_and_june(list) == "(limerick, 48 points)"
   })
 }
+
+fn expect_refused(list: [u8], line_number: Int, reason: Str) {
+  write_file("list", list)
+  game = start_command("--words list", has_terminal: true)
+  expect game.wait_for_exit(1s) == 2 and not has_printed(game, "Press Enter")
+  expect has_printed(game, "line {line_number} ") and has_printed(game, reason)
+  expect read_file("poems.txt") is none
+}
+
+test "a list with a badly written rhyme name is refused, with its line and the reason"
+    with scenarios {
+  scenarios.run(main, autostart: false, () => {
+    expect_refused("owl howl prowl oon: moon june", 1, "space or tab")
+    expect_refused("oon: moon june ight: night kite", 1, "more than one colon")
+    expect_refused("oon: # by ear\nmoon\njune", 1, "no word after")
+    expect_refused("a".repeat(41) + ": moon", 1, "over 40 characters")
+    expect_refused(concat([[u8(0xe9)], ": moon"]), 1, "isn't UTF-8")
+    for end in ["\n", "\r", "\r\n"] {
+      expect_refused(["# mine", "", "owl", "long o: go", "oon:", ""].join(end), 4, "space or tab")
+    }
+  })
+}
