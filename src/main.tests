@@ -7,6 +7,7 @@ import server/scenarios {
 }
 import ./evening { rhyming_list }
 import ./view { short_list }
+import ./words { LineEnd }
 
 fn screen(game: HostProcess) -> Text {
   var pane = tui.Pane.new(80, 24, 0)
@@ -1178,6 +1179,76 @@ test "a list with a badly written rhyme name is refused, with its line and the r
     expect_refused(concat([[u8(0xe9)], ": moon"]), 1, "isn't UTF-8")
     for end in ["\n", "\r", "\r\n"] {
       expect_refused(["# mine", "", "owl", "long o: go", "oon:", ""].join(end), 4, "space or tab")
+    }
+  })
+}
+
+// What can stand before a colon, and how many characters that is.
+table NamePart | bytes: List<u8>           | characters: Int {
+  letter       | concat(["a"])             | 1
+  accented     | concat(["é"])             | 1
+  replacement  | concat(["\u{fffd}"])      | 1
+  long         | concat(["a".repeat(39)])  | 39
+  long_wide    | concat(["🚂".repeat(40)]) | 40
+  latin_1      | [0xe9]                    | 1
+  space        | concat([" "])             | 1
+  tab          | concat(["\t"])            | 1
+  no_break     | concat(["\u{a0}"])        | 1
+  mark         | concat(["\u{feff}"])      | 1
+}
+
+fn NamePart.is_space(self) -> Bool { self is :space | :tab | :no_break | :mark }
+
+table AfterColon | text: Str {
+  word           | " moon"
+  unplayable     | "platforms"
+  space          | "\u{a0}"
+  colon          | ":"
+}
+
+type NameParts = List<NamePart> where it.size <= 4
+type AfterColons = List<AfterColon> where it.size <= 3
+
+data NamedLine { name: NameParts, rest: AfterColons }
+
+// Everything that's wrong with the line, in the words of a refusal.
+fn NamedLine.faults(self) -> List<Text> {
+  var name = copy @name, faults = List<Text>()
+  while name.first()?.is_space() == true { name.remove(0) }
+  while name.last()?.is_space() == true { _ = name.pop() }
+  if @rest.has(:colon) { faults.push("more than one colon") }
+  if name.has(:latin_1) { faults.push("isn't UTF-8") }
+  if name.any(part => part.is_space()) { faults.push("space or tab") }
+  if name.sum(part => part.characters) > 40 { faults.push("over 40 characters") }
+  if not @rest.has(:word) and not @rest.has(:unplayable) { faults.push("no word after") }
+  faults
+}
+
+data WrittenLine { named: NamedLine?, has_comment: Bool, end: LineEnd }
+
+test "a list is refused exactly when a line breaks the rule for names, and at the first that does" (
+  lines: List<WrittenLine>,
+) with scenarios {
+  scenarios.run(main, autostart: false, () => {
+    var list = concat(["owl\n"])
+    for line in lines {
+      if line.named is some(named) {
+        for part in named.name { list.extend(part.bytes) }
+        list.push(':')
+        for part in named.rest { list.extend(part.text) }
+      } else {
+        list.extend("howl prowl")
+      }
+
+      if line.has_comment { list.extend(concat(["# to do: caf", [u8(0xe9)], ":"])) }
+      list.extend(line.end.text)
+    }
+
+    faults = lines.map(line => line.named?.faults() else [])
+    if faults.find_where(found => not found.is_empty()) is some(at) {
+      expect_refused(list, at + 2, faults[at][0])
+    } else {
+      _ = start_limerick(list)
     }
   })
 }

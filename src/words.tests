@@ -75,10 +75,10 @@ table Entry | spelled: Str | word: Str? | guess: Str {
   accented  | "café"       | none       | ""
 }
 
-table LineEnd | text: Str {
-  lf          | "\n"
-  cr_lf       | "\r\n"
-  cr          | "\r"
+pub table LineEnd | text: Str {
+  lf              | "\n"
+  cr_lf           | "\r\n"
+  cr              | "\r"
 }
 
 table Space       | text: Str {
