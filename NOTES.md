@@ -15,6 +15,7 @@
 12. At most one row is called back in an evening, and no other line ever changes.
 13. I can pause during any row or crossing.
 14. No key stops or frees a flap, or moves the brake, unless I can see the board.
+15. A list is either read as README.md says or refused with a reason.
 
 ## Other rules
 - A word starts in the first column. A row spells a word only if no flap beyond that word is stopped.
@@ -36,8 +37,10 @@
 - A word that broke the form is in the poem all the same, so it can't answer later. It can still set another letter's rhyme.
 - The words that could answer a rhyme are the listed ones that have it and aren't in the poem. They're counted whatever flaps are stopped, and even if the scheme letter has no later line.
 - Enter, Space or p on the welcome screen fixes the form for the evening. Keys don't change it while the terminal is too small.
-- A list is read without regard to case, and a repeated word keeps its first rhyme.
-- CR, LF and CR LF each end a list's line, in any mixture, for comments and rhyme names alike.
+- A list is read without regard to the case of A to Z, and a repeated word keeps its first rhyme.
+- CR, LF and CR LF each end one line of a list, in any mixture, for comments, rhyme names and line numbers alike.
+- A rhyme name's characters are Unicode code points, so an accent that's typed apart from its letter counts as one, and makes a different name.
+- Only a name has to be UTF-8. A comment can hold any bytes, and an entry in another encoding is counted as left out.
 - A supplied list's rhymes are guessed from spelling, unless it names them.
 - A list that can't be read, has no playable word or is also the file of poems is refused, with exit code 2.
 - A file of poems that can't be created or opened for adding to is refused before the welcome screen, with exit code 2. The check may leave an empty file where there was none. A lock neither stops nor delays the start, and a full disk shows only as a failed save.

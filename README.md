@@ -65,6 +65,13 @@ It does nothing in a pause, or while the terminal is too small. It's also too la
 
 Words are separated by spaces or lines, and `#` begins a comment. A byte order mark (U+FEFF) or a no-break space (U+00A0) counts as a space anywhere. Words of 1 to 8 letters from A to Z are used, and the welcome screen counts the rest. Words rhyme if they have the same name before a colon. Without one, a word's name is guessed from its spelling, as `oon` is for "spoon". That guess often misses, so name the rhymes that matter to you. The 2,516 built-in words all have their rhymes named, in src/words.txt.
 
+A name covers just its own line, so repeat it on the next if you need more room. Names may have letters outside ASCII, but case is ignored only for A to Z, so `É` and `é` differ. An empty name means that the rhyme is guessed. Leaving aside its comment:
+- A line has at most one colon.
+- A name, once trimmed, is at most 40 characters of valid UTF-8, with no space or tab inside.
+- A name, even an empty one, has at least one entry after it on its line, playable or not.
+
+Any other list is refused before the welcome screen, with exit code 2 and the file of poems untouched. The message gives the first bad line's number, from 1, and what's wrong with it.
+
 ## What's proved
 The proofs cover the game's rules, and what it decides to show. Reading keys from the terminal, drawing each thing in its place and keeping time by the clock are only tested. Any other gap is named beside its rule.
 
@@ -82,7 +89,7 @@ The proofs cover the game's rules, and what it decides to show. Reading keys fro
 - **Crashes.** No bad index or arithmetic in the game's own code can crash it, short of a counter running out. One thing is checked at run time instead: that a crossing train has a line to show.
 
 ## What else is only tested
-- Reading a list and the command line, and refusing a file of poems that can't be added to.
+- Reading or refusing a list, reading the command line, and refusing a file of poems that can't be added to.
 - That Ctrl-Z or too small a terminal pauses the game, and that it doesn't rush after a stall.
 - That a paste is ignored, that one with no end is over after 2 quiet seconds, and that Ctrl-C leaves whatever came before it.
 - That a seed and a form give the same evening however the form was chosen, that a seed's free verse is what it was before there were forms, and that no two announcements are alike.

@@ -65,8 +65,10 @@ fn read_words(path: Path, poems: Path) -> WordList {
     }
   }
 
-  // A word in another encoding is skipped like any other that isn't A to Z.
-  list = words.parse(bytes.utf8_lossy())
+  list = words.parse(bytes) catch bad {
+    fail Failure { message: "line {bad.number} of the word list {bad.fault.message}" }
+  }
+
   if list.words.is_empty() {
     fail Failure { message: "the word list has no word of 1 to {row.width} letters from A to Z" }
   }

@@ -1252,3 +1252,16 @@ test "a list is refused exactly when a line breaks the rule for names, and at th
     }
   })
 }
+
+test "names outside ASCII rhyme, and case is ignored only from A to Z" with scenarios {
+  set_time_limit(120s)
+  scenarios.run(main, autostart: false, () => {
+    (list, points): (Text, Int) = each(
+      ("OON : moon # note: by ear\noon:june", 48),
+      ("ün: moon june", 48),
+      ("é".repeat(40) + ": moon june", 48),
+      ("É: moon\né: june", 32),
+    )
+    expect total_for_moon_and_june(list) == "(limerick, {points} points)"
+  })
+}

@@ -14,7 +14,10 @@ pub data WordList {
 
 const built_in_source: Str = embed "words.txt"
 
-pub fn built_in() -> WordList { parse(built_in_source) }
+// This is read as the program is built, so a bad line stops the build.
+const built_in_list = parse(built_in_source)
+
+pub fn built_in() -> WordList { built_in_list }
 
 fn is_playable(text: Str) -> Bool {
   1 <= text.size <= row.width and text.bytes.all(byte => byte is 'a'..='z')
@@ -26,34 +29,60 @@ pub spec fn has_one_sound_each(list: [Word]) -> Bool {
   }
 }
 
-// CR LF then makes an empty line, which has no words.
-const line_ends = ascii_set("\r\n")
+const max_name_characters = 40
+
+pub table Fault | message: LogLine {
+  second_colon  | "has more than one colon"
+  name_not_utf8 | "has a rhyme name that isn't UTF-8"
+  space_in_name | "has a space or tab inside its rhyme name"
+  long_name     | "has a rhyme name of over {max_name_characters} characters"
+  no_entries    | "has no word after its colon, and a rhyme name covers just its own line"
+}
+
+pub data BadLine { number: Int, fault: Fault }
 
 // Reads words that are separated by spaces or lines. A line such as "oon: moon june" names the
 // sound of its words, and # begins a comment. A word that's repeated keeps its first sound.
-pub fn parse(source: Str) -> WordList {
-  claim has_one_sound_each(result.words)
+pub fn parse(source: [u8]) -> WordList {
+  claim if succeeds { has_one_sound_each(result.words) }
 
   var words = List<Word>(), seen = Set<Text>(), skipped = 0
-  spaced = source.replace("\u{feff}", " ").replace("\u{a0}", " ")
-  for line in spaced.lower_ascii().split_in(line_ends) {
+  for index, line in normalized(source).split('\n') {
     invariant has_one_sound_each(words) and every word in words { seen.has(word.text) }
 
-    (content, _) = line.cut('#')
-    (before_colon, after_colon) = content.cut(':')
-    named_sound = if after_colon is none { "" } else { before_colon.trim() }
-    for entry in (after_colon else content).words() {
+    (name, entries) = split_line(line) catch fault { fail BadLine { number: index + 1, fault } }
+
+    // A word in another encoding is skipped like any other that isn't A to Z.
+    for entry in entries.utf8_lossy().words() {
       text = Spelling.of(entry) else {
         skipped += 1
         continue
       }
 
-      sound = if named_sound.is_empty() { sound_from_spelling(entry) } else { named_sound }
+      sound = if name.is_empty() { sound_from_spelling(entry) } else { name }
       if seen.add(entry) { words.push(Word { text, sound }) }
     }
   }
 
   WordList { words, skipped }
+}
+
+// The list stays as bytes, since decoding it would make all badly encoded names alike.
+fn normalized(source: [u8]) -> List<u8> {
+  with_lf = source.replace("\r\n", "\n").replace("\r", "\n")
+  with_lf.replace("\u{feff}", " ").replace("\u{a0}", " ").lower_ascii()
+}
+
+// Returns the line's rhyme name, which is empty if it has none, and its entries.
+fn split_line(line: [u8]) -> (Str, [u8]) {
+  (content, _) = line.cut('#')
+  (before_colon, some(entries)) = content.cut(':') else return ("", content)
+  if entries.has(':') { fail Fault.second_colon }
+  name = before_colon.trim().utf8() else fail Fault.name_not_utf8
+  if name.has(' ') or name.has('\t') { fail Fault.space_in_name }
+  if name.char_count() > max_name_characters { fail Fault.long_name }
+  if entries.trim().is_empty() { fail Fault.no_entries }
+  (name, entries)
 }
 
 // These are seldom stressed, so "singing" rhymes with "ringing" but not with "morning".

@@ -11,6 +11,11 @@ test "a line can name its words' sound, and a word keeps its first" {
     == "june/oon tune/oon moon/oon dune/une"
 }
 
+test "an empty name leaves the sound to be guessed, and a name's entries needn't be playable" {
+  source = ": dune\norm: platforms"
+  expect entries(source) == "dune/une" and parse(source).skipped == 1
+}
+
 test "CR alone ends a comment" {
   expect entries("owl # a bird\rhowl\rprowl\r") == "owl/owl howl/owl prowl/owl"
 }
@@ -61,8 +66,12 @@ test "spelling isn't fooled by a weak ending" {
   expect sound_from_spelling(first) != sound_from_spelling(second)
 }
 
-test "any text can be read, and no word is listed twice" (source: Text) {
-  words = parse(source + " " + source).words
+test "only text with a colon is ever refused, and no word is listed twice" (source: Text) {
+  words = (parse(source + " " + source).words) catch _ {
+    expect source.has(':')
+    return
+  }
+
   expect words.all(word => words.count(other => other.text == word.text) == 1)
 }
 
@@ -108,6 +117,7 @@ test "a list has just the words that were written, each with its first sound" (
 ) {
   var source = "", sounds = Map<Text, Text>(), skipped = 0
   for number, line in lines {
+    line_start = source.size
     source.add(spaces(line.indent))
     if line.is_named { source.add("Sound{number}{spaces(line.before_colon)}:") }
     for (space, entry) in line.entries {
@@ -124,6 +134,10 @@ test "a list has just the words that were written, each with its first sound" (
     source.add(spaces(line.after_entries))
     if line.has_comment { source.add("# note: noon") }
     source.add(line.end.text)
+    if line.is_named and line.entries.is_empty() {
+      expect parse(source) fails BadLine { fault: :no_entries, .. }
+      source.truncate(line_start)
+    }
   }
 
   expect entries(source) == sounds.map((word, sound) => "{word}/{sound}").join(" ")
@@ -131,7 +145,7 @@ test "a list has just the words that were written, each with its first sound" (
 }
 
 test "every built-in word is playable" {
-  expect built_in().skipped == 0 and built_in().words.size > 2000
+  expect built_in().skipped == 0 and built_in().words.size == 2516
 }
 
 test "built-in words rhyme by sound, and not by spelling" {
