@@ -1265,3 +1265,91 @@ test "names outside ASCII rhyme, and case is ignored only from A to Z" with scen
     expect total_for_moon_and_june(list) == "(limerick, {points} points)"
   })
 }
+
+const down = "\x1b[B"
+
+// Sends the text every 3 ms for 10 seconds.
+fn flood(game: HostProcess, text: Str = down) {
+  for _ in 0..3333 {
+    game.type_text(text)
+    wait(3ms)
+  }
+}
+
+// Waits for a crossing to end, and returns when it did.
+fn next_board(game: HostProcess) -> MonotonicTime {
+  wait(1ms)
+  expect screen(game).contains("is now departing")
+  shown = game.terminal_output().size
+  while not game.terminal_output()[shown..].contains("╡") { wait(10ms) }
+  Clock.monotonic()
+}
+
+test "a flood on the welcome screen or in a pause takes no time from the first train"
+    with scenarios {
+  // Otherwise the simulator can leave gaps in a flood, which let ticks through.
+  sim.set_max_delay(0ms)
+  set_time_limit(120s)
+  scenarios.run(main, autostart: false, () => {
+    (first, repeated, last) =
+      each(("", down, ""), ("\rp", down, ""), ("\rp\x1b[200~", "z", "\x1b[201~"))
+    write_file("list", short_list)
+    game = start_command("--words list --form limerick", has_terminal: true)
+    game.type_text(first)
+    flood(game, repeated)
+    game.type_text(last)
+    wait(300ms)
+    game.type_text("p")
+    due = Clock.monotonic() + 45s
+    wait(1ms)
+    letter = Int(under_brake(game))
+    wait(1s)
+    expect 2 <= (under_brake(game) - letter).floor_mod(26) <= 4
+    expect_train_at(game, due)
+  })
+}
+
+test "a flood during a row is made up on that row" with scenarios {
+  sim.set_max_delay(0ms)
+  set_time_limit(120s)
+  scenarios.run(main, autostart: false, () => {
+    write_file("list", short_list)
+    game = start_command("--words list --form limerick", has_terminal: true)
+    game.type_text("\r")
+    due = Clock.monotonic() + 45s
+    flood(game)
+    expect_train_at(game, due)
+  })
+}
+
+test "a flood just before Enter, or during the crossing, takes no time from the next train"
+    with scenarios {
+  sim.set_max_delay(0ms)
+  set_time_limit(120s)
+  scenarios.run(main, autostart: false, () => {
+    (first, last) = each(("", "\r"), ("\r", ""))
+    game = start_limerick()
+    spell(game, "moon")
+    game.type_text(first)
+    flood(game)
+    game.type_text(last)
+    expect_train_at(game, next_board(game) + 43500ms)
+  })
+}
+
+test "a flood just before u takes no time from the train that's called back" with scenarios {
+  sim.set_max_delay(0ms)
+  set_time_limit(120s)
+  scenarios.run(main, autostart: false, () => {
+    game = start_limerick()
+    spell(game, "moon")
+    game.type_text("\r")
+    _ = next_board(game)
+    flood(game)
+    game.type_text("u")
+    due = Clock.monotonic() + 45s
+    wait(1ms)
+    expect screen(game).contains("Train 1 of 5")
+    expect_train_at(game, due)
+  })
+}
