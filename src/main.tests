@@ -1051,14 +1051,18 @@ fn start_limerick(list: [u8] = short_list) -> HostProcess {
   start_game("--words list --seed 5 --form limerick")
 }
 
-// Leaves the row alone, and checks that it's wiped within a tenth of a second of `due`.
-fn expect_train_at(game: HostProcess, due: MonotonicTime) {
+// Leaves the row alone, and checks that it's wiped within a tenth of a second of `due`, or up to
+// `extra` later.
+fn expect_train_at(game: HostProcess, due: MonotonicTime, extra: Duration = 0s) {
   train = copy screen(game).lines()[0]
   wait(due - 100ms - Clock.monotonic())
   shown = screen(game)
   expect shown.lines()[0] == train and not shown.contains("leaves empty")
-  wait(200ms)
-  expect screen(game).contains("leaves empty")
+  wait(200ms + extra)
+
+  // With enough extra time, the train has crossed and the next is showing.
+  later = screen(game)
+  expect later.contains("leaves empty") or later.lines()[0] != train
 }
 
 test "p or Esc during a crossing holds the next train, with all of its time" with scenarios {
@@ -1351,5 +1355,93 @@ test "a flood just before u takes no time from the train that's called back" wit
     wait(1ms)
     expect screen(game).contains("Train 1 of 5")
     expect_train_at(game, due)
+  })
+}
+
+// Times a train as a player would, by the clock and the screen alone.
+type Stopwatch {
+  pane: tui.Pane = tui.Pane.new(80, 24, 0),
+  bytes_seen: Size = 0,
+  shown: Text = "",
+  // How long this train's board has been showing, leaving out pauses.
+  played: Duration = 0s,
+  // How long floods have held this row up since it last began or went on.
+  held: Duration = 0s,
+  // How much longer this train may take, since a pause drops what's held and part of a tick.
+  dropped: Duration = 0s,
+}
+
+fn Stopwatch.is_running(self) -> Bool {
+  @shown.contains("╡") and not @shown.contains("Held at a signal")
+}
+
+fn Stopwatch.watch(edit self, game: HostProcess, time: Duration) {
+  wait(time)
+  was_running = @is_running()
+  if was_running { @played += time }
+  output = game.terminal_output()
+  if output.size == @bytes_seen { return }
+  _ = @pane.push(output.bytes[@bytes_seen..])
+  @bytes_seen = output.size
+  before = replace(edit @shown, @pane.frame(0).text())
+  if not @shown.contains("╡") or @shown.lines().first() != before.lines().first() {
+    @played = 0s
+    @held = 0s
+    @dropped = 0s
+  } else if was_running and not @is_running() {
+    @dropped += replace(edit @held, 0s) + Pace.local.tick
+  }
+}
+
+table Stream | first: Str  | repeated: Str | last: Str {
+  keys       | ""          | down          | ""
+  paste      | "\x1b[200~" | "z"           | "\x1b[201~"
+  quiet      | ""          | ""            | ""
+}
+
+type Move = enter | send | pause | suspend | shrink | call_back | rest
+type Turns = List<(Stream, Move)> where it.size <= 8
+
+fn Stopwatch.take_turn(edit self, game: HostProcess, stream: Stream, move: Move) {
+  game.type_text(stream.first)
+  for _ in 0..100 {
+    game.type_text(stream.repeated)
+    if stream is not :quiet and @is_running() { @held += 3ms }
+    @watch(game, 3ms)
+  }
+
+  game.type_text(stream.last)
+  match move {
+    :enter => game.type_text("\r")
+    :send => game.type_text(" \r")
+    :pause => game.type_text("p")
+    :suspend => game.type_text("\x1a")
+    :call_back => game.type_text("u")
+    :rest => for _ in 0..200 { @watch(game, 10ms) }
+    :shrink => {
+      game.resize(80, 10)
+      wait(1ms)
+      game.resize(80, 24)
+    }
+  }
+
+  @watch(game, 1ms)
+}
+
+test "whatever floods and keys came before, a train takes its own time on its own board" (
+  turns: Turns,
+) with scenarios {
+  sim.set_max_delay(0ms)
+  set_time_limit(120s)
+  scenarios.run(main, autostart: false, () => {
+    write_file("list", "a b c d e f g h i j k l m n o p q r s t u v w x y z")
+    game = start_command("--words list --seed 5", has_terminal: true)
+    var stopwatch = Stopwatch {}
+    for (stream, move) in turns { stopwatch.take_turn(game, stream, move) }
+    while not stopwatch.is_running() { stopwatch.take_turn(game, :quiet, :enter) }
+
+    train = stopwatch.shown.cut_text("Train ").1?.cut(' ').0.to_int() else panic("no train shows")
+    due = Clock.monotonic() + 45s - 1500ms * (train - 1) - stopwatch.played
+    expect_train_at(game, due, extra: stopwatch.dropped)
   })
 }
