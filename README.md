@@ -81,7 +81,7 @@ The proofs cover the game's rules, and what it decides to show. Reading keys fro
 - **The score.** A row that departs has a word in the poem exactly when its stopped letters spell a listed one. That word scores as described above, and any other row scores nothing. Which words rhyme is only tested.
 - **The forms.** A poem's total says "kept" exactly when the poem has a scheme, every line of that has a word, no word repeats, and its lines rhyme just where their letters match. Just then its score has a bonus, once, of 10 points a line. Each form's scheme and verses are only tested.
 - **The call-back.** Once a row has departed, u calls it back, unless the call-back is used, the game is paused or ending, the terminal is too small, or the poem may already be in the file. The poem is then just what it was before that row, the flaps and the brake are untouched, and the train's count of ticks starts again. That happens at most once, nothing else uses it up, and no other line is ever taken out or changed. That the train shows the same time and announcement is only tested, and so is telling whether a failed save may have reached the file.
-- **The trains.** The first comes after 1,800 ticks of play, and each later one takes 60 fewer. At the `local` pace that's meant to be 45 seconds, and 1.5 fewer. A tick does nothing to the wait on the welcome screen, in a pause or while a train crosses. When each tick comes isn't proved: a flood of input holds ticks up, even in a pause, and making them up afterward can bring a train early (see REVIEWS.md).
+- **The trains.** The first comes after 1,800 ticks of play, and each later one takes 60 fewer. At the `local` pace that's meant to be 45 seconds, and 1.5 fewer. A tick does nothing to the wait on the welcome screen, in a pause or while a train crosses. When each tick comes is only tested, and so is that the time which a flood of input holds up is made up on that row, and on no other.
 - **The poem.** If it has a word, its text has every line, once and in order, in its form's verses. When the game ends, a finished word on the board is added first. The title and printing the poem are only tested.
 - **Saving.** When the game ends, either the whole of that text has been saved or the exit code is 1. A save is tried as soon as the last row departs, none follows one that succeeded, and the game counts the poem as saved exactly when it is. Saving comes before the screen is given back, and no one try waits over 5 seconds for a locked file. Which file it goes to, when the last row's save gives up, and that the try after a failed save doesn't repeat the poem are only tested.
 - **Earlier poems.** The only way that the program changes a file is by Stet's call for adding to its end. The check at the start only opens it, or creates it empty. A full disk, and two players who save at once, are only tested.

@@ -195,6 +195,11 @@ pub fn App.set_room(edit self, has_room: Bool) {
   if not has_room { @pause() }
 }
 
+// The train that a tick would count against.
+pub fn App.timed_train(self) -> Size? {
+  if @scene is :playing { @evening.train() } else { none }
+}
+
 pub fn App.tick(edit self) {
   claim row.moves_in_order(old @evening.row, @evening.row)
 

@@ -112,6 +112,7 @@ pub fn run(edit state: App, tick: Duration, poems: Path) -> Ending {
       )
     })
 
+    timed_train = state.timed_train()
     match input {
       :closed | :event(:key(:char('c'), :ctrl)) => return :interrupted
       :event(:key(:char('l'), :ctrl)) => display.invalidate()
@@ -136,6 +137,9 @@ pub fn run(edit state: App, tick: Duration, poems: Path) -> Ending {
       state.tick()
       next_tick += tick
     }
+
+    // Whenever a train's time starts or stops, any ticks that are still held up are dropped.
+    if state.timed_train() != timed_train { next_tick = Clock.monotonic() + tick }
   }
 
   :interrupted
