@@ -1415,7 +1415,11 @@ fn Stopwatch.take_turn(edit self, game: HostProcess, stream: Stream, move: Move)
     :enter => game.type_text("\r")
     :send => game.type_text(" \r")
     :pause => game.type_text("p")
-    :suspend => game.type_text("\x1a")
+    :suspend => {
+      game.type_text("\x1a")
+      wait(1ms)
+      expect becomes_true(10s, () => not screen(game).is_blank())  // It's back from the shell.
+    }
     :call_back => game.type_text("u")
     :rest => for _ in 0..200 { @watch(game, 10ms) }
     :shrink => {
