@@ -22,7 +22,7 @@
 - A catch that fits no word is still made, and turns the stopped flaps red. It costs only time, since a flap can be let go again.
 - A catch acts on the last frame that the game sent, with no allowance for a slow connection.
 - The first train takes 45 seconds at the `local` pace, and each one after it takes 1.5 seconds less. No time passes while a train crosses the board.
-- No flap turns while a key is waiting. A flood of keys, under 5 ms apart, holds the board still, and the time is then made up on that row. None is carried past the welcome screen, a pause, a departure, a crossing or a call-back.
+- No flap turns while a key is waiting. A flood of keys, under 5 ms apart, holds the board still, and the time is then made up on that row. None is carried past the welcome screen, a pause, a departure, a crossing or a call-back. A stall of the game itself drops it too, so that train comes later.
 - Pasted text is ignored, except that Ctrl-C leaves even inside a paste. A paste is over at its closing mark, or once nothing has arrived for 2 seconds.
 - Each train deals the eight speeds out afresh. The flaps keep their letters, and the brake goes back to the first column. A train that's called back leaves the board as it is.
 - A row is cleared as it departs, so a call-back while its train is crossing finds every flap free and the brake in the first column.
