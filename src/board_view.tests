@@ -1,5 +1,6 @@
-import ./evening { catch_letters, evening_with, rhyming_list }
+import ./evening { catch_letters, evening_with }
 import ./reading { Cell, cells, letter_on_flap }
+import ./samples { rhyming_list }
 
 fn board(game: Evening) -> Frame {
   var frame = paint.blank((72, 24))

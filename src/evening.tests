@@ -1,3 +1,5 @@
+import ./samples { rhyming_list }
+
 pub fn evening_with(list: Str, seed: u64 = 1, form: Form = :free) -> Evening {
   Evening(words.parse(list).words, seed, form)
 }
@@ -91,17 +93,6 @@ test "each train deals the same speeds out afresh" {
 
   expect deals.size == 12
 }
-
-pub const rhyming_list = """
-  oon: moon june soon spoon
-  ight: night kite light
-  ain: rain train lane
-  ee: sea tree key
-  ar: star far
-  ell: bell shell
-  old: gold cold
-  inge: orange
-  """
 
 // These answers were recorded before the game had forms.
 test "a seed gives the free verse that it always has" {

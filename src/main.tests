@@ -5,9 +5,7 @@ import extra/tui
 import server/scenarios {
   HostProcess, becomes_true, read_file, run_command, start_command, wait, write_file,
 }
-import ./evening { rhyming_list }
-import ./view { short_list }
-import ./words { LineEnd }
+import ./samples { LineEnd, kept_limerick, letter_list, poem_of_a, rhyming_list, short_list }
 
 fn screen(game: HostProcess) -> Text {
   var pane = tui.Pane.new(80, 24, 0)
@@ -129,12 +127,9 @@ test "however the player leaves, the poem is added after the earlier ones" with 
 
     expect game.wait_for_exit(1s) is not none
     scenarios.power_loss()
-    expect read_file("poems.txt")
-      == "An earlier poem\n\nThe 18:05 to A\n\nAll stations to a\n\n(1 point)\n\n"
+    expect read_file("poems.txt") == "An earlier poem\n\n{poem_of_a}"
   })
 }
-
-const poem_of_a = "The 18:05 to A\n\nAll stations to a\n\n(1 point)\n\n"
 
 test "pressing Ctrl-C again while the poem is being saved doesn't lose it" with scenarios {
   scenarios.run(main, autostart: false, () => {
@@ -170,8 +165,7 @@ test "a signal that comes just after leaving doesn't cut the save short" with sc
 test "a whole evening is saved and printed, line for line as it was played" with scenarios {
   set_time_limit(120s)
   scenarios.run(main, autostart: false, () => {
-    // Whichever letter is caught is a word, and none rhymes with another.
-    write_file("list", "a b c d e f g h i j k l m n o p q r s t u v w x y z")
+    write_file("list", letter_list)
     game = start_game("--words list")
     var verses = "", title = ""
     for train in 0..12 {
@@ -197,7 +191,7 @@ test "a whole evening is saved and printed, line for line as it was played" with
 
 // Starts a game in which any letter is a word, and sends one on every line but the last.
 fn reach_last_train(form: Form = :free) -> HostProcess {
-  write_file("list", "a b c d e f g h i j k l m n o p q r s t u v w x y z")
+  write_file("list", letter_list)
   game = start_game("--words list --seed 3 --form {form.name}")
   trains = form.line_count
   game.resize(72, 24)
@@ -416,8 +410,7 @@ test "an earlier poem that doesn't end its last line is kept apart from the new 
     game = catch_word("a")
     game.type_text("q")
     expect game.wait_for_exit(1s) == 0
-    expect read_file("poems.txt")
-      == "An earlier poem\nThe 18:05 to A\n\nAll stations to a\n\n(1 point)\n\n"
+    expect read_file("poems.txt") == "An earlier poem\n{poem_of_a}"
   })
 }
 
@@ -426,10 +419,7 @@ test "two players who leave together both keep their poems" with scenarios {
     games = [catch_word("a", "--poems book"), catch_word("b", "--poems book")]
     for game in games { game.type_text("q") }
     for game in games { expect game.wait_for_exit(5s) == 0 }
-    (a, b) = (
-      "The 18:05 to A\n\nAll stations to a\n\n(1 point)\n\n",
-      "The 18:05 to B\n\nAll stations to b\n\n(1 point)\n\n",
-    )
+    (a, b) = (poem_of_a, "The 18:05 to B\n\nAll stations to b\n\n(1 point)\n\n")
     expect read_file("book") == a + b or read_file("book") == b + a
   })
 }
@@ -772,7 +762,7 @@ test "the arrows, Backspace and Enter work in each form that terminals send" wit
     (right, left) = each(("\x1b[C", "\x1b[D"), ("\x1bOC", "\x1bOD"))
     backspace = each("\x7f", "\x08")
     enter = each("\r", "\x1bOM")
-    write_file("list", "a b c d e f g h i j k l m n o p q r s t u v w x y z")
+    write_file("list", letter_list)
     game = start_game("--words list")
     game.type_text("{right} ")
     expect becomes_true(1s, () => screen(game).contains("No word fits"))
@@ -889,20 +879,6 @@ fn spell(game: HostProcess, rows: Str) {
     }
   }
 }
-
-const kept_limerick = """
-  The 20:09 to Spoon
-
-  The guard is whistling moon
-  The rails are humming june
-  In the quiet car, only night
-  The night mail carries kite
-  This service terminates at spoon
-
-  (limerick, kept, 205 points)
-
-
-  """
 
 test "a limerick is kept whether its last word is sent, or is on the board at q" with scenarios {
   set_time_limit(120s)
@@ -1128,7 +1104,7 @@ fn expect_free_board_behind_closing(game: HostProcess) {
 test "the closing screen of an evening with no words catches no letter" with scenarios {
   set_time_limit(120s)
   scenarios.run(main, autostart: false, () => {
-    game = start_limerick("a b c d e f g h i j k l m n o p q r s t u v w x y z")
+    game = start_limerick(letter_list)
     wait(220s)
     expect_free_board_behind_closing(game)
     game.type_text("q")
@@ -1438,7 +1414,7 @@ test "whatever floods and keys came before, a train takes its own time on its ow
   sim.set_max_delay(0ms)
   set_time_limit(120s)
   scenarios.run(main, autostart: false, () => {
-    write_file("list", "a b c d e f g h i j k l m n o p q r s t u v w x y z")
+    write_file("list", letter_list)
     game = start_command("--words list --seed 5", has_terminal: true)
     var stopwatch = Stopwatch {}
     for (stream, move) in turns { stopwatch.take_turn(game, stream, move) }

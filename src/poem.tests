@@ -1,4 +1,4 @@
-import ./evening { rhyming_list }
+import ./samples { ballad, rhyming_list, terza }
 
 // A dash stands for a row that was wiped.
 fn poem_of(rows: Str, form: Form = :free) -> Poem {
@@ -96,9 +96,6 @@ test "the station's clock passes midnight, in a title too" {
 fn Poem.summary(self) -> Text {
   @lines.map(line => "{line.role.name} {line.points}").join(", ")
 }
-
-pub const ballad = "moon night spoon kite rain star train far sea bell tree shell"
-pub const terza = "moon night june kite rain light train sea lane tree key"
 
 test "a ballad that's kept earns a bonus, which has no part in its title" {
   kept = poem_of(ballad, :ballad)

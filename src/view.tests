@@ -1,8 +1,8 @@
 import ./app { playing, run_for }
-import ./evening { catch_letters, evening_with, rhyming_list }
+import ./evening { catch_letters, evening_with }
 import ./paint
-import ./poem { ballad, terza }
 import ./reading { cells, flap_style, letter_on_flap }
+import ./samples { ballad, rhyming_list, short_list, terza }
 
 fn screen(state: App) -> Text { draw(state, (72, 24)).text() }
 
@@ -238,8 +238,8 @@ fn send(edit state: App, rows: Str) {
   }
 }
 
-fn after_sending(form: Form, rows: Str) -> App {
-  var state = App { evening: evening_with(rhyming_list, 5, form), scene: :playing }
+fn after_sending(form: Form, rows: Str, list: Str = rhyming_list) -> App {
+  var state = App { evening: evening_with(list, 5, form), scene: :playing }
   send(edit state, rows)
   state
 }
@@ -402,25 +402,12 @@ test "the closing screen offers the call-back while there's nothing in the file"
   expect plain_lines(state)[23] == "All change, please. Press q to leave."
 }
 
-pub const short_list = """
-  oon: moon june soon spoon
-  ight: night kite light
-  ain: rain train lane
-  inge: orange
-  """
-
-fn from_short_list(form: Form, rows: Str) -> App {
-  var state = App { evening: evening_with(short_list, 5, form), scene: :playing }
-  send(edit state, rows)
-  state
-}
-
 fn has_total(state: App, total: Str) -> Bool {
   state.evening.poem.text()?.ends_with("\n\n({total})\n") == true
 }
 
 test "a call-back mends a broken limerick" {
-  var state = from_short_list(:limerick, "moon night")
+  var state = after_sending(:limerick, "moon night", short_list)
   expect plain_lines(state)[0].ends_with("Score 41") and screen(state).contains("is broken.")
   state.press(:char('u'))
   expect plain_lines(state)[..5] == [
@@ -437,7 +424,7 @@ test "a call-back mends a broken limerick" {
 }
 
 test "a call-back unsets a rhyme that nothing could answer" {
-  var state = from_short_list(:limerick, "moon june orange")
+  var state = after_sending(:limerick, "moon june orange", short_list)
   expect screen(state).contains("No answer to ORANGE is left.")
   run_for(edit state, 400)
   state.press(:char('u'))
@@ -451,7 +438,7 @@ test "a call-back unsets a rhyme that nothing could answer" {
 }
 
 test "there's one call-back, and a press that does nothing doesn't use it" {
-  var state = from_short_list(:free, "")
+  var state = after_sending(:free, "", short_list)
   first = screen(state)
   state.press(:char('u'))
   expect screen(state) == first
@@ -466,7 +453,7 @@ test "there's one call-back, and a press that does nothing doesn't use it" {
 }
 
 test "a word that's on the board is judged afresh after a call-back" {
-  var state = from_short_list(:limerick, "moon june")
+  var state = after_sending(:limerick, "moon june", short_list)
   catch_letters(edit state.evening, "soon")
   expect plain_lines(state)[17] == "SOON breaks the form! Enter sends it for 16."
   state.press(:char('u'))
@@ -475,7 +462,7 @@ test "a word that's on the board is judged afresh after a call-back" {
 }
 
 test "a call-back goes back into the verse before, with its lines and its lights" {
-  var state = from_short_list(:free, "moon night rain june")
+  var state = after_sending(:free, "moon night rain june", short_list)
   expect plain_lines(state)[0].ends_with("Train 5 of 12 Score 89")
   state.press(:char('u'))
   expect plain_lines(state)[..6] == [

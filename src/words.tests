@@ -1,3 +1,5 @@
+import ./samples { LineEnd }
+
 fn entries(source: Str) -> Text {
   parse(source).words.map(word => "{word.text}/{word.sound}").join(" ")
 }
@@ -82,12 +84,6 @@ table Entry | spelled: Str | word: Str? | guess: Str {
   longest   | "platform"   | "platform" | "orm"
   too_long  | "platforms"  | none       | ""
   accented  | "café"       | none       | ""
-}
-
-pub table LineEnd | text: Str {
-  lf              | "\n"
-  cr_lf           | "\r\n"
-  cr              | "\r"
 }
 
 table Space       | text: Str {

@@ -12,7 +12,7 @@ fn has_poem() -> Bool {
 }
 
 fn main() {
-  io.save("list.txt", "a b c d e f g h i j k l m n o p q r s t u v w x y z")
+  io.save("list.txt", player.letter_list)
   child = player.start()
   terminal = Exec.stream(child, :input) else panic("it has no terminal")
   var screen = tui.Pane.new(80, 24, 0)

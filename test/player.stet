@@ -5,6 +5,8 @@ import settings
 import tasks
 import extra/tui
 
+pub const letter_list: Str = embed "letters.txt"
+
 pub fn start() -> exec.Child {
   program = settings.text("PROGRAM") else panic("PROGRAM isn't set")
   options = exec.Start {
