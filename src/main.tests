@@ -7,10 +7,22 @@ import server/scenarios {
 }
 import ./samples { LineEnd, kept_limerick, letter_list, poem_of_a, rhyming_list, short_list }
 
+// Follows a game's terminal, taking in just what's new at each look.
+type Watcher { pane: tui.Pane = tui.Pane.new(80, 24, 0), bytes_seen: Size = 0, shown: Text = "" }
+
+fn Watcher.look(edit self, game: HostProcess) {
+  output = game.terminal_output()
+  if output.size == @bytes_seen { return }
+  _ = @pane.push(output.bytes[@bytes_seen..])
+  @bytes_seen = output.size
+  @shown = @pane.frame(0).text()
+}
+
+// This goes through all of the game's output, so keep a Watcher if you look often.
 fn screen(game: HostProcess) -> Text {
-  var pane = tui.Pane.new(80, 24, 0)
-  _ = pane.push(game.terminal_output().bytes)
-  pane.frame(0).text()
+  var watcher = Watcher {}
+  watcher.look(game)
+  watcher.shown
 }
 
 fn start_game(arguments: Str) -> HostProcess {
@@ -863,16 +875,14 @@ test "a form is saved at its last row and not before, and only once however the 
 
 // Catches each word's letters as they come round, and sends all but the last word.
 fn spell(game: HostProcess, rows: Str) {
-  var pane = tui.Pane.new(80, 24, 0), shown = 0
+  var watcher = Watcher {}
   for at, word in rows.words().list() {
     if at > 0 { game.type_text("\r\x1ap") }
     for letter in word.upper_ascii().chars {
       loop {
         wait(100ms)
-        output = game.terminal_output()
-        _ = pane.push(output.bytes[shown..])
-        shown = output.size
-        if pane.frame(0).text().contains("╡{letter}╞") { break }
+        watcher.look(game)
+        if watcher.shown.contains("╡{letter}╞") { break }
       }
 
       game.type_text(" d")
@@ -1336,9 +1346,7 @@ test "a flood just before u takes no time from the train that's called back" wit
 
 // Times a train as a player would, by the clock and the screen alone.
 type Stopwatch {
-  pane: tui.Pane = tui.Pane.new(80, 24, 0),
-  bytes_seen: Size = 0,
-  shown: Text = "",
+  watcher: Watcher = Watcher {},
   // How long this train's board has been showing, leaving out pauses.
   played: Duration = 0s,
   // How long floods have held this row up since it last began or went on.
@@ -1348,19 +1356,16 @@ type Stopwatch {
 }
 
 fn Stopwatch.is_running(self) -> Bool {
-  @shown.contains("╡") and not @shown.contains("Held at a signal")
+  @watcher.shown.contains("╡") and not @watcher.shown.contains("Held at a signal")
 }
 
 fn Stopwatch.watch(edit self, game: HostProcess, time: Duration) {
   wait(time)
   was_running = @is_running()
   if was_running { @played += time }
-  output = game.terminal_output()
-  if output.size == @bytes_seen { return }
-  _ = @pane.push(output.bytes[@bytes_seen..])
-  @bytes_seen = output.size
-  before = replace(edit @shown, @pane.frame(0).text())
-  if not @shown.contains("╡") or @shown.lines().first() != before.lines().first() {
+  header = copy @watcher.shown.cut('\n').0
+  @watcher.look(game)
+  if not @watcher.shown.contains("╡") or @watcher.shown.cut('\n').0 != header {
     @played = 0s
     @held = 0s
     @dropped = 0s
@@ -1420,7 +1425,8 @@ test "whatever floods and keys came before, a train takes its own time on its ow
     for (stream, move) in turns { stopwatch.take_turn(game, stream, move) }
     while not stopwatch.is_running() { stopwatch.take_turn(game, :quiet, :enter) }
 
-    train = stopwatch.shown.cut_text("Train ").1?.cut(' ').0.to_int() else panic("no train shows")
+    shown = stopwatch.watcher.shown
+    train = shown.cut_text("Train ").1?.cut(' ').0.to_int() else panic("no train shows")
     due = Clock.monotonic() + 45s - 1500ms * (train - 1) - stopwatch.played
     expect_train_at(game, due, extra: stopwatch.dropped)
   })
