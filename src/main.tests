@@ -207,7 +207,7 @@ fn reach_last_train(form: Form = :free) -> HostProcess {
   game = start_game("--words list --seed 3 --form {form.name}")
   trains = form.line_count
   game.resize(72, 24)
-  game.type_text(" \r\x1ap".repeat(trains - 1))  // A pause cuts each crossing short.
+  game.type_text(" \rpp".repeat(trains - 1))  // A pause cuts each crossing short.
   expect becomes_true(20s, () => screen(game).contains("Train {trains} of {trains}"))
   game
 }
@@ -692,9 +692,7 @@ test "the first train is on time by the clock, however busy the keys are" with s
       wait(7ms)
     }
 
-    wait(due - 100ms - Clock.monotonic())
-    expect not screen(game).contains("leaves empty")
-    wait(200ms)
+    expect_train_at(game, due)
     expect screen(game).contains("The 18:05 leaves empty.")
   })
 }
@@ -722,6 +720,18 @@ test "Ctrl-Z holds the game even while a train is crossing" with scenarios {
     game.type_text("\x1a")
     wait(3s)
     expect screen(game).contains("Held at a signal") and screen(game).contains("Train 2 of 12")
+
+    letter = under_brake(game)
+    game.type_text("p")
+    expect becomes_true(1s, () => under_brake(game) != letter)
+  })
+}
+
+test "keys that arrive together with Ctrl-Z act once the game is back" with scenarios {
+  scenarios.run(main, autostart: false, () => {
+    game = start_limerick(letter_list)
+    game.type_text(" \r\x1ap \r\x1ap")
+    expect becomes_true(20s, () => screen(game).contains("Train 3 of 5   Score 2"))
   })
 }
 
@@ -877,7 +887,7 @@ test "a form is saved at its last row and not before, and only once however the 
 fn spell(game: HostProcess, rows: Str) {
   var watcher = Watcher {}
   for at, word in rows.words().list() {
-    if at > 0 { game.type_text("\r\x1ap") }
+    if at > 0 { game.type_text("\rpp") }
     for letter in word.upper_ascii().chars {
       loop {
         wait(100ms)
@@ -937,9 +947,7 @@ test "a wiped row's train is back at once, and takes all of its 45 seconds again
     expect shown.contains("╡") and shown.contains("Train 1 of 5") and shown.contains("is unbroken.")
     expect shown.lines()[2] == line and line.contains("18:05")
 
-    wait(due - 100ms - Clock.monotonic())
-    expect not screen(game).contains("leaves empty")
-    wait(200ms)
+    expect_train_at(game, due)
     expect screen(game).contains("The 18:05 leaves empty.")
   })
 }
