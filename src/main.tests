@@ -1,41 +1,13 @@
 // These tests run the real main on a simulated machine, where waiting takes no time.
 import sim
 import tasks
-import extra/tui
 import server/scenarios {
   HostProcess, becomes_true, read_file, run_command, start_command, wait, write_file,
 }
 import ./samples { LineEnd, kept_limerick, letter_list, poem_of_a, rhyming_list, short_list }
-
-// Follows a game's terminal, taking in just what's new at each look.
-type Watcher { pane: tui.Pane = tui.Pane.new(80, 24, 0), bytes_seen: Size = 0, shown: Text = "" }
-
-fn Watcher.look(edit self, game: HostProcess) {
-  output = game.terminal_output()
-  if output.size == @bytes_seen { return }
-  _ = @pane.push(output.bytes[@bytes_seen..])
-  @bytes_seen = output.size
-  @shown = @pane.frame(0).text()
-}
-
-// This goes through all of the game's output, so keep a Watcher if you look often.
-fn screen(game: HostProcess) -> Text {
-  var watcher = Watcher {}
-  watcher.look(game)
-  watcher.shown
-}
-
-fn start_game(arguments: Str) -> HostProcess {
-  game = start_command(arguments, has_terminal: true)
-  game.type_text("\r")
-  expect becomes_true(1s, () => screen(game).contains("╡"))
-  game
-}
-
-fn under_brake(game: HostProcess) -> u8 {
-  text = screen(game)
-  (_, after) = text.cut_text("╡")
-  (after else panic("there's no brake"))[0].lower_ascii()
+import ./whole_game/helpers {
+  Watcher, catch_word, expect_train_at, failed_sync_and_undo, has_one_whole_poem, has_printed,
+  poem_on_screen, reach_last_train, screen, spell, start_game, start_limerick, under_brake,
 }
 
 test "the letter that's caught is the one on the screen, however close to a tick" with scenarios {
@@ -110,16 +82,6 @@ test "a seed repeats an evening, and the pace sets its speed" with scenarios {
 
     expect screens[0].contains("╡") and screens[0] == screens[1] and screens[1] == screens[2]
   })
-}
-
-// Starts a game whose only word is this letter, and catches it.
-fn catch_word(letter: Str, arguments: Str = "") -> HostProcess {
-  write_file(letter, letter)
-  game = start_game("--words {letter} --seed 3 {arguments}")
-  while under_brake(game) != letter[0] { wait(100ms) }
-  game.type_text(" ")
-  expect becomes_true(1s, () => screen(game).contains("Enter sends it"))
-  game
 }
 
 test "however the player leaves, the poem is added after the earlier ones" with scenarios {
@@ -201,17 +163,6 @@ test "a whole evening is saved and printed, line for line as it was played" with
   })
 }
 
-// Starts a game in which any letter is a word, and sends one on every line but the last.
-fn reach_last_train(form: Form = :free) -> HostProcess {
-  write_file("list", letter_list)
-  game = start_game("--words list --seed 3 --form {form.name}")
-  trains = form.line_count
-  game.resize(72, 24)
-  game.type_text(" \rpp".repeat(trains - 1))  // A pause cuts each crossing short.
-  expect becomes_true(20s, () => screen(game).contains("Train {trains} of {trains}"))
-  game
-}
-
 test "a finished poem survives a kill on the closing screen" with scenarios {
   scenarios.run(main, autostart: false, () => {
     game = reach_last_train()
@@ -222,17 +173,6 @@ test "a finished poem survives a kill on the closing screen" with scenarios {
     expect game.wait_for_exit(1s) is not none
     expect read_file("poems.txt")?.ends_with("(12 points)\n\n") == true
   })
-}
-
-// The closing screen's title, three verses and total, as the file would hold them.
-fn poem_on_screen(game: HostProcess) -> Text {
-  text = screen(game).lines()[2..20].map(line => "{line.trim()}\n").join("") + "\n"
-  expect text.starts_with("The 18:05 to ") and text.ends_with(" points)\n\n")
-  text
-}
-
-fn has_printed(game: HostProcess, text: Str) -> Bool {
-  game.terminal_output().replace("\r", "").contains(text)
 }
 
 // Leaves in the way that should give this exit code.
@@ -273,11 +213,6 @@ test "the poem is saved if the last train takes the row by itself, or wipes it" 
     expect screen(game).contains(total) and screen(game).contains("The poem is saved.")
     expect read_file("poems.txt") == poem_on_screen(game)
   })
-}
-
-fn has_one_whole_poem() -> Bool {
-  text = read_file("poems.txt") else return false
-  text.lines().size == 19 and text.starts_with("The 18:05 to") and text.ends_with("(12 points)\n\n")
 }
 
 test "leaving as the last train crosses, or just before, saves the poem once" with scenarios {
@@ -385,9 +320,6 @@ test "whatever fails, earlier poems stay, and one that's said to be saved is the
     }
   })
 }
-
-const failed_sync_and_undo =
-  "error(Disk.sync_yielding, 1, failed(other)), error(Disk.truncate_and_reopen, 1, failed(other))"
 
 test "a poem that a failed save left in the file isn't added again, or said to be saved"
     with scenarios {
@@ -883,23 +815,6 @@ test "a form is saved at its last row and not before, and only once however the 
   })
 }
 
-// Catches each word's letters as they come round, and sends all but the last word.
-fn spell(game: HostProcess, rows: Str) {
-  var watcher = Watcher {}
-  for at, word in rows.words().list() {
-    if at > 0 { game.type_text("\rpp") }
-    for letter in word.upper_ascii().chars {
-      loop {
-        wait(100ms)
-        watcher.look(game)
-        if watcher.shown.contains("╡{letter}╞") { break }
-      }
-
-      game.type_text(" d")
-    }
-  }
-}
-
 test "a limerick is kept whether its last word is sent, or is on the board at q" with scenarios {
   set_time_limit(120s)
   scenarios.run(main, autostart: false, () => {
@@ -1038,25 +953,6 @@ test "a word that's still stopped after a call-back takes that line on leaving" 
 
       """
   })
-}
-
-fn start_limerick(list: [u8] = short_list) -> HostProcess {
-  write_file("list", list)
-  start_game("--words list --seed 5 --form limerick")
-}
-
-// Leaves the row alone, and checks that it's wiped within a tenth of a second of `due`, or up to
-// `extra` later.
-fn expect_train_at(game: HostProcess, due: MonotonicTime, extra: Duration = 0s) {
-  train = copy screen(game).lines()[0]
-  wait(due - 100ms - Clock.monotonic())
-  shown = screen(game)
-  expect shown.lines()[0] == train and not shown.contains("leaves empty")
-  wait(200ms + extra)
-
-  // With enough extra time, the train has crossed and the next is showing.
-  later = screen(game)
-  expect later.contains("leaves empty") or later.lines()[0] != train
 }
 
 test "p or Esc during a crossing holds the next train, with all of its time" with scenarios {
