@@ -7,14 +7,15 @@ import server/scenarios {
 import ./samples { LineEnd, kept_limerick, letter_list, poem_of_a, rhyming_list, short_list }
 import ./whole_game/helpers {
   Watcher, catch_word, expect_train_at, failed_sync_and_undo, has_one_whole_poem, has_printed,
-  poem_on_screen, reach_last_train, screen, spell, start_game, start_limerick, under_brake,
+  on_machine, poem_on_screen, reach_last_train, screen, spell, start_game, start_limerick,
+  under_brake,
 }
 
 test "the letter that's caught is the one on the screen, however close to a tick" with scenarios {
   // Otherwise a frame takes 2 ms to reach the screen, and the player would be looking at the past.
   sim.set_max_delay(0ms)
   set_time_limit(120s)
-  scenarios.run(main, autostart: false, () => {
+  on_machine(() => {
     game = start_game("")
     for delay in 200..250 {
       wait(Duration.from_ms(delay))
@@ -34,7 +35,7 @@ test "the letter that's caught is the one on the screen, however close to a tick
 }
 
 test "Ctrl-C and SIGTERM aren't a success" with scenarios {
-  scenarios.run(main, autostart: false, () => {
+  on_machine(() => {
     first = start_game("")
     second = start_game("")
     first.type_text("\x03")
@@ -44,14 +45,14 @@ test "Ctrl-C and SIGTERM aren't a success" with scenarios {
 }
 
 test "it says so if there's no terminal" with scenarios {
-  scenarios.run(main, autostart: false, () => {
+  on_machine(() => {
     result = run_command("")
     expect result.exit_code == 1 and result.stderr.contains("can't use the terminal")
   })
 }
 
 test "a supplied list replaces the built-in one" with scenarios {
-  scenarios.run(main, autostart: false, () => {
+  on_machine(() => {
     write_file("list", concat(["Owl\nhowl\nnightingale\ncaf", [u8(0xe9)]]))
     game = start_command("--words list", has_terminal: true)
     expect becomes_true(1s, () => screen(game).contains("and 2 words"))
@@ -62,7 +63,7 @@ test "a supplied list replaces the built-in one" with scenarios {
 }
 
 test "a list that can't be played is refused" with scenarios {
-  scenarios.run(main, autostart: false, () => {
+  on_machine(() => {
     write_file("long", "nightingale")
     (name, reason) = each(("missing", "no such file"), ("long", "no word of 1 to 8 letters"))
     result = run_command("--words {name}", has_terminal: true)
@@ -72,7 +73,7 @@ test "a list that can't be played is refused" with scenarios {
 
 test "a seed repeats an evening, and the pace sets its speed" with scenarios {
   sim.set_max_delay(0ms)
-  scenarios.run(main, autostart: false, () => {
+  on_machine(() => {
     screens = [("sleeper", 820ms), ("local", 512ms), ("express", 328ms)].map(((pace, time)) => {
       game = start_command("--seed 7 --pace {pace}", has_terminal: true)
       game.type_text("\r")
@@ -85,7 +86,7 @@ test "a seed repeats an evening, and the pace sets its speed" with scenarios {
 }
 
 test "however the player leaves, the poem is added after the earlier ones" with scenarios {
-  scenarios.run(main, autostart: false, () => {
+  on_machine(() => {
     write_file("poems.txt", "An earlier poem\n\n")
     game = catch_word("a")
     match each(0..8) {
@@ -106,7 +107,7 @@ test "however the player leaves, the poem is added after the earlier ones" with 
 }
 
 test "pressing Ctrl-C again while the poem is being saved doesn't lose it" with scenarios {
-  scenarios.run(main, autostart: false, () => {
+  on_machine(() => {
     game = catch_word("a")
     turn = io.lock("poems.txt")  // The save has to wait for this.
     game.type_text("\x03")
@@ -119,7 +120,7 @@ test "pressing Ctrl-C again while the poem is being saved doesn't lose it" with 
 }
 
 test "a signal that comes just after leaving doesn't cut the save short" with scenarios {
-  scenarios.run(main, autostart: false, () => {
+  on_machine(() => {
     game = catch_word("a")
     turn = io.lock("poems.txt")
     match each(0..3) {
@@ -138,7 +139,7 @@ test "a signal that comes just after leaving doesn't cut the save short" with sc
 
 test "a whole evening is saved and printed, line for line as it was played" with scenarios {
   set_time_limit(120s)
-  scenarios.run(main, autostart: false, () => {
+  on_machine(() => {
     write_file("list", letter_list)
     game = start_game("--words list")
     var verses = "", title = ""
@@ -164,7 +165,7 @@ test "a whole evening is saved and printed, line for line as it was played" with
 }
 
 test "a finished poem survives a kill on the closing screen" with scenarios {
-  scenarios.run(main, autostart: false, () => {
+  on_machine(() => {
     game = reach_last_train()
     game.type_text(" \r")
     wait(2s)
@@ -188,7 +189,7 @@ fn leave(game: HostProcess, exit_code: Int) {
 test "a poem that's said to be saved is in the file once, however the player leaves"
     with scenarios {
   set_time_limit(120s)
-  scenarios.run(main, autostart: false, () => {
+  on_machine(() => {
     game = reach_last_train()
     game.type_text(" \r")
     wait(2s)
@@ -205,7 +206,7 @@ test "a poem that's said to be saved is in the file once, however the player lea
 
 test "the poem is saved if the last train takes the row by itself, or wipes it" with scenarios {
   set_time_limit(120s)
-  scenarios.run(main, autostart: false, () => {
+  on_machine(() => {
     (keys, total) = each((" ", "(12 points)"), ("x", "(11 points)"))
     game = reach_last_train()
     game.type_text(keys)
@@ -216,7 +217,7 @@ test "the poem is saved if the last train takes the row by itself, or wipes it" 
 }
 
 test "leaving as the last train crosses, or just before, saves the poem once" with scenarios {
-  scenarios.run(main, autostart: false, () => {
+  on_machine(() => {
     game = reach_last_train()
     game.type_text(each(" \rq", " q"))
     expect game.wait_for_exit(1s) == 0 and has_one_whole_poem()
@@ -225,7 +226,7 @@ test "leaving as the last train crosses, or just before, saves the poem once" wi
 
 test "if the file is locked at the last train, the try on leaving decides" with scenarios {
   set_time_limit(120s)
-  scenarios.run(main, autostart: false, () => {
+  on_machine(() => {
     write_file("poems.txt", "old\n")
     turn = io.lock("poems.txt")
     game = reach_last_train()
@@ -248,7 +249,7 @@ test "if the file is locked at the last train, the try on leaving decides" with 
 }
 
 test "a lock that's let go within the wait doesn't fail the save" with scenarios {
-  scenarios.run(main, autostart: false, () => {
+  on_machine(() => {
     game = reach_last_train()
     turn = io.lock("poems.txt")
     game.type_text(" \r")
@@ -260,7 +261,7 @@ test "a lock that's let go within the wait doesn't fail the save" with scenarios
 }
 
 test "q during the wait for a lock still gives the poem both of its tries" with scenarios {
-  scenarios.run(main, autostart: false, () => {
+  on_machine(() => {
     game = reach_last_train()
     turn = io.lock("poems.txt")
     game.type_text(" \rq")
@@ -271,7 +272,7 @@ test "q during the wait for a lock still gives the poem both of its tries" with 
 }
 
 test "Ctrl-C or a signal during the wait for a lock goes straight to the last try" with scenarios {
-  scenarios.run(main, autostart: false, () => {
+  on_machine(() => {
     game = reach_last_train()
     _turn = io.lock("poems.txt")
     game.type_text(" \r")
@@ -282,7 +283,7 @@ test "Ctrl-C or a signal during the wait for a lock goes straight to the last tr
 }
 
 test "a save that the disk failed leaves nothing for the try on leaving to repeat" with scenarios {
-  scenarios.run(main, autostart: false, () => {
+  on_machine(() => {
     game = reach_last_train()
     scenarios.set_disk_fault(each(:full, :error))
     game.type_text(" \r")
@@ -299,7 +300,7 @@ test "a save that the disk failed leaves nothing for the try on leaving to repea
 test "whatever fails, earlier poems stay, and one that's said to be saved is there once"
     with scenarios {
   set_time_limit(120s)
-  scenarios.run(main, autostart: false, () => {
+  on_machine(() => {
     write_file("poems.txt", "old\n")
     game = reach_last_train()
     simulate(() => {
@@ -323,7 +324,7 @@ test "whatever fails, earlier poems stay, and one that's said to be saved is the
 
 test "a poem that a failed save left in the file isn't added again, or said to be saved"
     with scenarios {
-  scenarios.run(main, autostart: false, () => {
+  on_machine(() => {
     write_file("poems.txt", "old\n")
     game = reach_last_train()
     simulate(replay: failed_sync_and_undo, () => {
@@ -338,7 +339,7 @@ test "a poem that a failed save left in the file isn't added again, or said to b
 }
 
 test "two players who finish together both keep their poems" with scenarios {
-  scenarios.run(main, autostart: false, () => {
+  on_machine(() => {
     games = [reach_last_train(), reach_last_train()]
     for game in games { game.type_text(" \r") }
     wait(2s)
@@ -349,7 +350,7 @@ test "two players who finish together both keep their poems" with scenarios {
 
 test "an earlier poem that doesn't end its last line is kept apart from the new one"
     with scenarios {
-  scenarios.run(main, autostart: false, () => {
+  on_machine(() => {
     write_file("poems.txt", "An earlier poem")
     game = catch_word("a")
     game.type_text("q")
@@ -359,7 +360,7 @@ test "an earlier poem that doesn't end its last line is kept apart from the new 
 }
 
 test "two players who leave together both keep their poems" with scenarios {
-  scenarios.run(main, autostart: false, () => {
+  on_machine(() => {
     games = [catch_word("a", "--poems book"), catch_word("b", "--poems book")]
     for game in games { game.type_text("q") }
     for game in games { expect game.wait_for_exit(5s) == 0 }
@@ -369,7 +370,7 @@ test "two players who leave together both keep their poems" with scenarios {
 }
 
 test "a poem that can't be saved is printed, and the earlier ones are unharmed" with scenarios {
-  scenarios.run(main, autostart: false, () => {
+  on_machine(() => {
     write_file("poems.txt", "An earlier poem\n\n")
     game = catch_word("a")
     scenarios.set_disk_fault(:full)
@@ -382,7 +383,7 @@ test "a poem that can't be saved is printed, and the earlier ones are unharmed" 
 }
 
 test "a failed save exits with 1 even if a signal ended the game" with scenarios {
-  scenarios.run(main, autostart: false, () => {
+  on_machine(() => {
     game = catch_word("a")
     scenarios.set_disk_fault(:full)
     game.signal(each(:term, :int, :quit, :hup))
@@ -392,7 +393,7 @@ test "a failed save exits with 1 even if a signal ended the game" with scenarios
 }
 
 test "the poem is printed if another program won't let go of its file" with scenarios {
-  scenarios.run(main, autostart: false, () => {
+  on_machine(() => {
     game = catch_word("a")
     _turn = io.lock("poems.txt")
     if each(true, false) { game.type_text("q") } else { game.signal(:term) }
@@ -403,7 +404,7 @@ test "the poem is printed if another program won't let go of its file" with scen
 }
 
 test "an evening with no words saves nothing" with scenarios {
-  scenarios.run(main, autostart: false, () => {
+  on_machine(() => {
     game = start_game("")
     game.type_text("q")
     expect game.wait_for_exit(1s) == 0 and read_file("poems.txt") == ""
@@ -412,7 +413,7 @@ test "an evening with no words saves nothing" with scenarios {
 }
 
 test "a file of poems in a missing folder is refused before the welcome screen" with scenarios {
-  scenarios.run(main, autostart: false, () => {
+  on_machine(() => {
     game = start_command("--poems no/such/book.txt", has_terminal: true)
     expect game.wait_for_exit(1s) == 2 and not has_printed(game, "Press Enter")
   })
@@ -420,7 +421,7 @@ test "a file of poems in a missing folder is refused before the welcome screen" 
 
 test "any file of poems that can't be added to is refused, with its name and the reason"
     with scenarios {
-  scenarios.run(main, autostart: false, () => {
+  on_machine(() => {
     write_file("list", "owl")
     write_file("theirs", "old")
     scenarios.main_host().edit_disk(disk => { disk.denied = ["theirs", "poems.txt"] })
@@ -442,11 +443,11 @@ test "starting neither waits for the file of poems nor changes it" (
   contents: List<u8>,
   is_locked: Bool,
 ) with scenarios {
-  scenarios.run(main, autostart: false, () => start_and_leave(contents, is_locked))
+  on_machine(() => start_and_leave(contents, is_locked))
 }
 
 test "starting doesn't end an earlier poem's last line" with scenarios {
-  scenarios.run(main, autostart: false, () => start_and_leave("old", is_locked: each(false, true)))
+  on_machine(() => start_and_leave("old", is_locked: each(false, true)))
 }
 
 fn start_and_leave(contents: [u8], is_locked: Bool) {
@@ -462,7 +463,7 @@ fn start_and_leave(contents: [u8], is_locked: Bool) {
 }
 
 test "the poem can be thrown away in /dev/null" with scenarios {
-  scenarios.run(main, autostart: false, () => {
+  on_machine(() => {
     game = catch_word("a", "--poems /dev/null")
     game.type_text("q")
     expect game.wait_for_exit(1s) == 0 and has_printed(game, poem_of_a)
@@ -470,7 +471,7 @@ test "the poem can be thrown away in /dev/null" with scenarios {
 }
 
 test "the poem isn't saved into the word list" with scenarios {
-  scenarios.run(main, autostart: false, () => {
+  on_machine(() => {
     write_file("poems.txt", "moon")
     result = run_command("--words ./poems.txt", has_terminal: true)
     expect result.exit_code == 2 and result.stderr.contains("choose another file")
@@ -478,7 +479,7 @@ test "the poem isn't saved into the word list" with scenarios {
 }
 
 test "q works again after a paste that never ends" with scenarios {
-  scenarios.run(main, autostart: false, () => {
+  on_machine(() => {
     game = catch_word("a")
     game.type_text("\x1b[200~x q")
     wait(3s)
@@ -489,7 +490,7 @@ test "q works again after a paste that never ends" with scenarios {
 }
 
 test "Ctrl-C leaves from inside a paste" with scenarios {
-  scenarios.run(main, autostart: false, () => {
+  on_machine(() => {
     game = catch_word("a")
     game.type_text("\x1b[200~x q\x03")
     expect game.wait_for_exit(100ms) == 130 and read_file("poems.txt") == poem_of_a
@@ -519,7 +520,7 @@ test "whatever the terminal has sent, Ctrl-C leaves at once, and q after 2 quiet
   // Otherwise each read takes some ms, and a long paste is still arriving during the quiet.
   sim.set_max_delay(0ms)
   set_time_limit(120s)
-  scenarios.run(main, autostart: false, () => {
+  on_machine(() => {
     game = catch_word("a")
     game.type_text("\r\x1a")  // The word is sent, and the board is held.
     wait(1s)
@@ -541,7 +542,7 @@ test "whatever the terminal has sent, Ctrl-C leaves at once, and q after 2 quiet
 
 test "a paste is ignored for as long as it keeps coming, and keys work once it ends"
     with scenarios {
-  scenarios.run(main, autostart: false, () => {
+  on_machine(() => {
     game = catch_word("a")
     game.type_text("\x1b[200~")
     for _ in 0..3 {
@@ -556,7 +557,7 @@ test "a paste is ignored for as long as it keeps coming, and keys work once it e
 }
 
 test "a stop from outside doesn't turn the rest of a paste into keys" with scenarios {
-  scenarios.run(main, autostart: false, () => {
+  on_machine(() => {
     game = catch_word("a")
     game.type_text("\x1b[200~")
     wait(100ms)
@@ -571,7 +572,7 @@ test "a stop from outside doesn't turn the rest of a paste into keys" with scena
 }
 
 test "the keys before a Ctrl-C count, and those after it don't" with scenarios {
-  scenarios.run(main, autostart: false, () => {
+  on_machine(() => {
     game = catch_word("a")
     game.type_text("x\x03 ")
     expect game.wait_for_exit(100ms) == 130 and read_file("poems.txt") == ""
@@ -579,7 +580,7 @@ test "the keys before a Ctrl-C count, and those after it don't" with scenarios {
 }
 
 test "shrinking the terminal holds the game" with scenarios {
-  scenarios.run(main, autostart: false, () => {
+  on_machine(() => {
     game = start_game("")
     game.resize(40, 10)
     expect becomes_true(1s, () => screen(game).contains("The board needs 72 by 24"))
@@ -589,7 +590,7 @@ test "shrinking the terminal holds the game" with scenarios {
 }
 
 test "nothing is drawn beyond the thousandth row" with scenarios {
-  scenarios.run(main, autostart: false, () => {
+  on_machine(() => {
     game = start_game("")
     game.resize(72, 3000)
     wait(50ms)
@@ -615,7 +616,7 @@ test "at the local pace the first train takes 45 seconds, and each later one 1.5
 
 test "the first train is on time by the clock, however busy the keys are" with scenarios {
   set_time_limit(120s)
-  scenarios.run(main, autostart: false, () => {
+  on_machine(() => {
     game = start_command("", has_terminal: true)
     game.type_text("\r")
     due = Clock.monotonic() + 45s
@@ -630,7 +631,7 @@ test "the first train is on time by the clock, however busy the keys are" with s
 }
 
 test "p, Esc and Ctrl-Z each hold the game until the player goes on" with scenarios {
-  scenarios.run(main, autostart: false, () => {
+  on_machine(() => {
     game = start_game("")
     game.type_text(each("p", "\x1b", "\x1a"))
     expect becomes_true(1s, () => screen(game).contains("Held at a signal"))
@@ -645,7 +646,7 @@ test "p, Esc and Ctrl-Z each hold the game until the player goes on" with scenar
 }
 
 test "Ctrl-Z holds the game even while a train is crossing" with scenarios {
-  scenarios.run(main, autostart: false, () => {
+  on_machine(() => {
     game = catch_word("a")
     game.type_text("\r")
     expect becomes_true(1s, () => screen(game).contains("A is now departing"))
@@ -660,7 +661,7 @@ test "Ctrl-Z holds the game even while a train is crossing" with scenarios {
 }
 
 test "keys that arrive together with Ctrl-Z act once the game is back" with scenarios {
-  scenarios.run(main, autostart: false, () => {
+  on_machine(() => {
     game = start_limerick(letter_list)
     game.type_text(" \r\x1ap \r\x1ap")
     expect becomes_true(20s, () => screen(game).contains("Train 3 of 5   Score 2"))
@@ -680,7 +681,7 @@ fn next_under_brake(game: HostProcess) -> u8 {
 }
 
 test "after a stall the flaps carry on where they were, and don't rush to catch up" with scenarios {
-  scenarios.run(main, autostart: false, () => {
+  on_machine(() => {
     game = start_game("")
     letter = next_under_brake(game)
     game.signal(:stop)
@@ -693,7 +694,7 @@ test "after a stall the flaps carry on where they were, and don't rush to catch 
 }
 
 test "the terminal's arrow keys and Backspace work, even when they arrive together" with scenarios {
-  scenarios.run(main, autostart: false, () => {
+  on_machine(() => {
     game = start_game("")
     game.type_text("\x1b[C\x1b[C\x1b[C\x1b[D ")
     wait(100ms)
@@ -704,7 +705,7 @@ test "the terminal's arrow keys and Backspace work, even when they arrive togeth
 }
 
 test "Backspace works on a terminal that sends it as Ctrl-H" with scenarios {
-  scenarios.run(main, autostart: false, () => {
+  on_machine(() => {
     game = catch_word("a")
     game.type_text("\x08")
     expect becomes_true(1s, () => screen(game).contains(" ········"))
@@ -712,7 +713,7 @@ test "Backspace works on a terminal that sends it as Ctrl-H" with scenarios {
 }
 
 test "the arrows, Backspace and Enter work in each form that terminals send" with scenarios {
-  scenarios.run(main, autostart: false, () => {
+  on_machine(() => {
     (right, left) = each(("\x1b[C", "\x1b[D"), ("\x1bOC", "\x1bOD"))
     backspace = each("\x7f", "\x08")
     enter = each("\r", "\x1bOM")
@@ -726,7 +727,7 @@ test "the arrows, Backspace and Enter work in each form that terminals send" wit
 }
 
 test "the whole screen is painted again after Ctrl-L, or a stop from outside" with scenarios {
-  scenarios.run(main, autostart: false, () => {
+  on_machine(() => {
     game = start_game("")
     shown = game.terminal_output().size
     if each(true, false) {
@@ -742,7 +743,7 @@ test "the whole screen is painted again after Ctrl-L, or a stop from outside" wi
 }
 
 test "Ctrl-Z and q both give the shell its screen back" with scenarios {
-  scenarios.run(main, autostart: false, () => {
+  on_machine(() => {
     leave_alternate_screen = "\x1b[?1049l"
     game = start_game("")
     expect not game.terminal_output().contains(leave_alternate_screen)
@@ -759,7 +760,7 @@ test "Ctrl-Z and q both give the shell its screen back" with scenarios {
 }
 
 test "each evening without a seed is a new one" with scenarios {
-  scenarios.run(main, autostart: false, () => {
+  on_machine(() => {
     ideas = List.filled_by(2, _ => copy screen(start_game("")).lines()[19])
     expect ideas[0].contains("Ideas:") and ideas[0] != ideas[1]
   })
@@ -767,7 +768,7 @@ test "each evening without a seed is a new one" with scenarios {
 
 test "a form that's chosen by keys begins the same evening as --form" with scenarios {
   sim.set_max_delay(0ms)
-  scenarios.run(main, autostart: false, () => {
+  on_machine(() => {
     (left, right) = ("\x1b[D", "\x1b[C")
     (first, keys, name, second) = each(
       ("", left + right.repeat(5) + left.repeat(2), "ballad", "--form ballad"),
@@ -784,7 +785,7 @@ test "a form that's chosen by keys begins the same evening as --form" with scena
 }
 
 test "an unknown form is refused with a list of the five" with scenarios {
-  scenarios.run(main, autostart: false, () => {
+  on_machine(() => {
     result = run_command("--form {each("haiku", "son", "Ballad")}", has_terminal: true)
     expect result.exit_code == 2
     for name in "free limerick ballad terza sonnet".words() { expect result.stderr.contains(name) }
@@ -794,7 +795,7 @@ test "an unknown form is refused with a list of the five" with scenarios {
 test "a form is saved at its last row and not before, and only once however the player leaves"
     with scenarios {
   set_time_limit(120s)
-  scenarios.run(main, autostart: false, () => {
+  on_machine(() => {
     (form, verses): (Form, List<Int>) =
       each((:limerick, [5]), (:ballad, [4, 4, 4]), (:terza, [3, 3, 3, 2]), (:sonnet, [4, 4, 4, 2]))
     game = reach_last_train(form)
@@ -817,7 +818,7 @@ test "a form is saved at its last row and not before, and only once however the 
 
 test "a limerick is kept whether its last word is sent, or is on the board at q" with scenarios {
   set_time_limit(120s)
-  scenarios.run(main, autostart: false, () => {
+  on_machine(() => {
     write_file("list", rhyming_list)
     game = start_game("--words list --seed 5 --form limerick")
     spell(game, "moon june night kite spoon")
@@ -836,7 +837,7 @@ test "a limerick is kept whether its last word is sent, or is on the board at q"
 test "a limerick that's mended by a call-back is saved as if there had been no slip"
     with scenarios {
   set_time_limit(120s)
-  scenarios.run(main, autostart: false, () => {
+  on_machine(() => {
     write_file("list", rhyming_list)
     game = start_game("--words list --seed 5 --form limerick")
     spell(game, "moon night")
@@ -850,7 +851,7 @@ test "a limerick that's mended by a call-back is saved as if there had been no s
 
 test "a wiped row's train is back at once, and takes all of its 45 seconds again" with scenarios {
   set_time_limit(120s)
-  scenarios.run(main, autostart: false, () => {
+  on_machine(() => {
     game = start_game("--form limerick")
     line = copy screen(game).lines()[2]
     wait(45500ms)
@@ -868,7 +869,7 @@ test "a wiped row's train is back at once, and takes all of its 45 seconds again
 }
 
 test "a poem whose only word is called back isn't saved or printed" with scenarios {
-  scenarios.run(main, autostart: false, () => {
+  on_machine(() => {
     game = catch_word("a")
     game.type_text("\r")
     wait(2s)
@@ -882,7 +883,7 @@ test "a poem whose only word is called back isn't saved or printed" with scenari
 }
 
 test "a last row that's been saved can't be called back, however soon u comes" with scenarios {
-  scenarios.run(main, autostart: false, () => {
+  on_machine(() => {
     game = reach_last_train(:limerick)
     game.type_text(each(" \ru", " \r"))
     wait(2s)
@@ -898,7 +899,7 @@ test "a last row that's been saved can't be called back, however soon u comes" w
 
 test "a last row that a lock kept out of the file can be called back, and is never saved"
     with scenarios {
-  scenarios.run(main, autostart: false, () => {
+  on_machine(() => {
     game = reach_last_train(:limerick)
     turn = io.lock("poems.txt")
     game.type_text(" \r")
@@ -922,7 +923,7 @@ test "a last row that a lock kept out of the file can be called back, and is nev
 }
 
 test "a last row that a failed save may have left in the file can't be called back" with scenarios {
-  scenarios.run(main, autostart: false, () => {
+  on_machine(() => {
     write_file("poems.txt", "old\n")
     game = reach_last_train()
     simulate(replay: failed_sync_and_undo, () => {
@@ -937,7 +938,7 @@ test "a last row that a failed save may have left in the file can't be called ba
 
 test "a word that's still stopped after a call-back takes that line on leaving" with scenarios {
   set_time_limit(120s)
-  scenarios.run(main, autostart: false, () => {
+  on_machine(() => {
     write_file("list", rhyming_list)
     game = start_game("--words list --seed 5 --form limerick")
     spell(game, "moon june soon")
@@ -957,7 +958,7 @@ test "a word that's still stopped after a call-back takes that line on leaving" 
 
 test "p or Esc during a crossing holds the next train, with all of its time" with scenarios {
   set_time_limit(120s)
-  scenarios.run(main, autostart: false, () => {
+  on_machine(() => {
     game = start_limerick()
     spell(game, "moon")
     game.type_text("\r")
@@ -975,7 +976,7 @@ test "p or Esc during a crossing holds the next train, with all of its time" wit
 
 test "Esc during a wiped row's crossing pauses, and keeps the call-back for later" with scenarios {
   set_time_limit(120s)
-  scenarios.run(main, autostart: false, () => {
+  on_machine(() => {
     game = start_limerick()
     wait(45300ms)
     expect screen(game).contains("The 18:05 leaves empty.")
@@ -994,7 +995,7 @@ test "Esc during a wiped row's crossing pauses, and keeps the call-back for late
 test "p during the last crossing shows the closing screen, and the poem is saved once"
     with scenarios {
   set_time_limit(120s)
-  scenarios.run(main, autostart: false, () => {
+  on_machine(() => {
     game = start_limerick()
     spell(game, "moon june night kite spoon")
     game.type_text("\rp")
@@ -1017,7 +1018,7 @@ fn expect_free_board_behind_closing(game: HostProcess) {
 
 test "the closing screen of an evening with no words catches no letter" with scenarios {
   set_time_limit(120s)
-  scenarios.run(main, autostart: false, () => {
+  on_machine(() => {
     game = start_limerick(letter_list)
     wait(220s)
     expect_free_board_behind_closing(game)
@@ -1028,7 +1029,7 @@ test "the closing screen of an evening with no words catches no letter" with sce
 }
 
 test "the closing screen catches no letter while a lock keeps the poem out" with scenarios {
-  scenarios.run(main, autostart: false, () => {
+  on_machine(() => {
     game = reach_last_train(:limerick)
     _turn = io.lock("poems.txt")
     game.type_text(" \r")
@@ -1049,7 +1050,7 @@ fn total_for_moon_and_june(list: Str) -> Text {
 
 test "a byte order mark or a no-break space doesn't split a rhyme" with scenarios {
   set_time_limit(120s)
-  scenarios.run(main, autostart: false, () => {
+  on_machine(() => {
     list = each("\u{feff}oon: moon\r\n\u{feff}oon: june\r\n", "oon: moon\r\noon\u{a0}: june\r\n")
     expect total_for_moon_and_june(list) == "(limerick, 48 points)"
   })
@@ -1065,7 +1066,7 @@ fn expect_refused(list: [u8], line_number: Int, reason: Str) {
 
 test "a list with a badly written rhyme name is refused, with its line and the reason"
     with scenarios {
-  scenarios.run(main, autostart: false, () => {
+  on_machine(() => {
     expect_refused("owl howl prowl oon: moon june", 1, "space or tab")
     expect_refused("oon: moon june ight: night kite", 1, "more than one colon")
     expect_refused("oon: # by ear\nmoon\njune", 1, "no word after")
@@ -1123,7 +1124,7 @@ data WrittenLine { named: NamedLine?, has_comment: Bool, end: LineEnd }
 test "a list is refused exactly when a line breaks the rule for names, and at the first that does" (
   lines: List<WrittenLine>,
 ) with scenarios {
-  scenarios.run(main, autostart: false, () => {
+  on_machine(() => {
     var list = concat(["owl\n"])
     for line in lines {
       if line.named is some(named) {
@@ -1149,7 +1150,7 @@ test "a list is refused exactly when a line breaks the rule for names, and at th
 
 test "names outside ASCII rhyme, and case is ignored only from A to Z" with scenarios {
   set_time_limit(120s)
-  scenarios.run(main, autostart: false, () => {
+  on_machine(() => {
     (list, points): (Text, Int) = each(
       ("OON : moon # note: by ear\noon:june", 48),
       ("ün: moon june", 48),
@@ -1184,7 +1185,7 @@ test "a flood on the welcome screen or in a pause takes no time from the first t
   // Otherwise the simulator can leave gaps in a flood, which let ticks through.
   sim.set_max_delay(0ms)
   set_time_limit(120s)
-  scenarios.run(main, autostart: false, () => {
+  on_machine(() => {
     (first, repeated, last) =
       each(("", down, ""), ("\rp", down, ""), ("\rp\x1b[200~", "z", "\x1b[201~"))
     write_file("list", short_list)
@@ -1206,7 +1207,7 @@ test "a flood on the welcome screen or in a pause takes no time from the first t
 test "a flood during a row is made up on that row" with scenarios {
   sim.set_max_delay(0ms)
   set_time_limit(120s)
-  scenarios.run(main, autostart: false, () => {
+  on_machine(() => {
     write_file("list", short_list)
     game = start_command("--words list --form limerick", has_terminal: true)
     game.type_text("\r")
@@ -1220,7 +1221,7 @@ test "a flood just before Enter, or during the crossing, takes no time from the 
     with scenarios {
   sim.set_max_delay(0ms)
   set_time_limit(120s)
-  scenarios.run(main, autostart: false, () => {
+  on_machine(() => {
     (first, last) = each(("", "\r"), ("\r", ""))
     game = start_limerick()
     spell(game, "moon")
@@ -1234,7 +1235,7 @@ test "a flood just before Enter, or during the crossing, takes no time from the 
 test "a flood just before u takes no time from the train that's called back" with scenarios {
   sim.set_max_delay(0ms)
   set_time_limit(120s)
-  scenarios.run(main, autostart: false, () => {
+  on_machine(() => {
     game = start_limerick()
     spell(game, "moon")
     game.type_text("\r")
@@ -1322,7 +1323,7 @@ test "whatever floods and keys came before, a train takes its own time on its ow
 ) with scenarios {
   sim.set_max_delay(0ms)
   set_time_limit(120s)
-  scenarios.run(main, autostart: false, () => {
+  on_machine(() => {
     write_file("list", letter_list)
     game = start_command("--words list --seed 5", has_terminal: true)
     var stopwatch = Stopwatch {}

@@ -3,7 +3,10 @@
 import extra/tui
 import server/scenarios { HostProcess, becomes_true, read_file, start_command, wait, write_file }
 import ../forms { Form }
+import ../main
 import ../samples { letter_list, short_list }
+
+pub fn on_machine(scene: fn()) { scenarios.run(main.main, autostart: false, scene) }
 
 // Follows a game's terminal, taking in just what's new at each look.
 pub data Watcher {
