@@ -34,10 +34,10 @@ Options is cli.Cli {
   seed as "--seed N"
 }
 
-table Pace | tick: Duration {
-  sleeper  | 40ms
-  local    | 25ms
-  express  | 16ms
+pub table Pace | tick: Duration {
+  sleeper      | 40ms
+  local        | 25ms
+  express      | 16ms
 }
 
 type Failure { message: LogLine }
