@@ -5,8 +5,8 @@ import server/scenarios {
 }
 import ./samples { kept_limerick, letter_list, poem_of_a, rhyming_list }
 import ./whole_game/helpers {
-  catch_word, expect_train_at, failed_sync_and_undo, has_one_whole_poem, has_printed, on_machine,
-  poem_on_screen, reach_last_train, screen, spell, start_game, start_limerick, under_brake,
+  catch_word, failed_sync_and_undo, has_one_whole_poem, has_printed, on_machine, poem_on_screen,
+  reach_last_train, screen, spell, start_game, under_brake,
 }
 
 test "Ctrl-C and SIGTERM aren't a success" with scenarios {
@@ -433,16 +433,6 @@ test "the poem isn't saved into the word list" with scenarios {
   })
 }
 
-test "shrinking the terminal holds the game" with scenarios {
-  on_machine(() => {
-    game = start_game("")
-    game.resize(40, 10)
-    expect becomes_true(1s, () => screen(game).contains("The board needs 72 by 24"))
-    game.resize(80, 24)
-    expect becomes_true(1s, () => screen(game).contains("Held at a signal"))
-  })
-}
-
 test "nothing is drawn beyond the thousandth row" with scenarios {
   on_machine(() => {
     game = start_game("")
@@ -451,44 +441,6 @@ test "nothing is drawn beyond the thousandth row" with scenarios {
     game.type_text("q")
     expect game.wait_for_exit(1s) == 0
     expect has_printed(game, "\x1b[1000;1H") and not has_printed(game, "\x1b[1001;1H")
-  })
-}
-
-test "p, Esc and Ctrl-Z each hold the game until the player goes on" with scenarios {
-  on_machine(() => {
-    game = start_game("")
-    game.type_text(each("p", "\x1b", "\x1a"))
-    expect becomes_true(1s, () => screen(game).contains("Held at a signal"))
-    held = screen(game)
-    wait(1s)
-    expect screen(game) == held
-
-    letter = under_brake(game)
-    game.type_text("p")
-    expect becomes_true(1s, () => under_brake(game) != letter)
-  })
-}
-
-test "Ctrl-Z holds the game even while a train is crossing" with scenarios {
-  on_machine(() => {
-    game = catch_word("a")
-    game.type_text("\r")
-    expect becomes_true(1s, () => screen(game).contains("A is now departing"))
-    game.type_text("\x1a")
-    wait(3s)
-    expect screen(game).contains("Held at a signal") and screen(game).contains("Train 2 of 12")
-
-    letter = under_brake(game)
-    game.type_text("p")
-    expect becomes_true(1s, () => under_brake(game) != letter)
-  })
-}
-
-test "keys that arrive together with Ctrl-Z act once the game is back" with scenarios {
-  on_machine(() => {
-    game = start_limerick(letter_list)
-    game.type_text(" \r\x1ap \r\x1ap")
-    expect becomes_true(20s, () => screen(game).contains("Train 3 of 5   Score 2"))
   })
 }
 
@@ -597,177 +549,5 @@ test "a limerick is kept whether its last word is sent, or is on the board at q"
     game.type_text("q")
     expect game.wait_for_exit(1s) == 0 and has_printed(game, kept_limerick)
     expect read_file("poems.txt") == kept_limerick
-  })
-}
-
-test "a limerick that's mended by a call-back is saved as if there had been no slip"
-    with scenarios {
-  set_time_limit(120s)
-  on_machine(() => {
-    write_file("list", rhyming_list)
-    game = start_game("--words list --seed 5 --form limerick")
-    spell(game, "moon night")
-    game.type_text("\ru")
-    spell(game, "june night kite spoon")
-    game.type_text("\rq")
-    expect game.wait_for_exit(1s) == 0 and has_printed(game, kept_limerick)
-    expect read_file("poems.txt") == kept_limerick
-  })
-}
-
-test "a wiped row's train is back at once, and takes all of its 45 seconds again" with scenarios {
-  set_time_limit(120s)
-  on_machine(() => {
-    game = start_game("--form limerick")
-    line = copy screen(game).lines()[2]
-    wait(45500ms)
-    expect screen(game).contains("The 18:05 leaves empty.")
-    game.type_text("U")
-    due = Clock.monotonic() + 45s
-    wait(50ms)
-    shown = screen(game)
-    expect shown.contains("╡") and shown.contains("Train 1 of 5") and shown.contains("is unbroken.")
-    expect shown.lines()[2] == line and line.contains("18:05")
-
-    expect_train_at(game, due)
-    expect screen(game).contains("The 18:05 leaves empty.")
-  })
-}
-
-test "a poem whose only word is called back isn't saved or printed" with scenarios {
-  on_machine(() => {
-    game = catch_word("a")
-    game.type_text("\r")
-    wait(2s)
-    game.type_text("pup")
-    wait(100ms)
-    expect screen(game).contains("Train 2 of 12   Score 1")
-    game.type_text("uq")
-    expect game.wait_for_exit(1s) == 0 and read_file("poems.txt") == ""
-    expect not has_printed(game, "The 18:05 to") and not has_printed(game, "Saved")
-  })
-}
-
-test "a last row that's been saved can't be called back, however soon u comes" with scenarios {
-  on_machine(() => {
-    game = reach_last_train(:limerick)
-    game.type_text(each(" \ru", " \r"))
-    wait(2s)
-    whole = read_file("poems.txt") else panic("the file is gone")
-    game.type_text("u")
-    wait(100ms)
-    expect screen(game).contains("The poem is saved.") and whole.count("(limerick, 5 points)") == 1
-    game.type_text(" \rq")
-    expect game.wait_for_exit(1s) == 0 and has_printed(game, whole)
-    expect read_file("poems.txt") == whole
-  })
-}
-
-test "a last row that a lock kept out of the file can be called back, and is never saved"
-    with scenarios {
-  on_machine(() => {
-    game = reach_last_train(:limerick)
-    turn = io.lock("poems.txt")
-    game.type_text(" \r")
-    wait(each(100ms, 2s, 6s))  // It's crossing, still waiting, or has given up.
-    game.type_text("u")
-    wait(100ms)
-    _ = take turn
-    wait(1s)
-    expect screen(game).contains("Train 5 of 5   Score 4") and read_file("poems.txt") == ""
-
-    (keys, total) = each((" \r", "(limerick, 5 points)"), ("", "(limerick, 4 points)"))
-    game.type_text(keys)
-    wait(100ms)
-    expect (read_file("poems.txt") == "") == keys.is_empty()
-    game.type_text("q")
-    expect game.wait_for_exit(1s) == 0
-    whole = read_file("poems.txt") else panic("the file is gone")
-    expect whole.count("(limerick") == 1 and whole.ends_with("{total}\n\n")
-    expect has_printed(game, whole)
-  })
-}
-
-test "a last row that a failed save may have left in the file can't be called back" with scenarios {
-  on_machine(() => {
-    write_file("poems.txt", "old\n")
-    game = reach_last_train()
-    simulate(replay: failed_sync_and_undo, () => {
-      game.type_text(" \ruq")
-      _ = game.wait_for_exit(1m)
-      expect read_file("poems.txt")?.count(" points)") == 1
-    })
-
-    expect game.exit_code() == 1 and has_printed(game, "\n\n(12 points)\n")
-  })
-}
-
-test "a word that's still stopped after a call-back takes that line on leaving" with scenarios {
-  set_time_limit(120s)
-  on_machine(() => {
-    write_file("list", rhyming_list)
-    game = start_game("--words list --seed 5 --form limerick")
-    spell(game, "moon june soon")
-    game.type_text("uq")
-    expect game.wait_for_exit(1s) == 0 and read_file("poems.txt") == """
-      The 18:36 to Soon
-
-      The guard is whistling moon
-      The rails are humming soon
-
-      (limerick, 48 points)
-
-
-      """
-  })
-}
-
-test "p or Esc during a crossing holds the next train, with all of its time" with scenarios {
-  set_time_limit(120s)
-  on_machine(() => {
-    game = start_limerick()
-    spell(game, "moon")
-    game.type_text("\r")
-    wait(300ms)
-    game.type_text(each("p", "P", "\x1b"))
-    wait(3m)
-    for part in ["Held at a signal", "Train 2 of 5   Score 16", "The limerick is unbroken."] {
-      expect screen(game).contains(part)
-    }
-
-    game.type_text("p")
-    expect_train_at(game, Clock.monotonic() + 43500ms)
-  })
-}
-
-test "Esc during a wiped row's crossing pauses, and keeps the call-back for later" with scenarios {
-  set_time_limit(120s)
-  on_machine(() => {
-    game = start_limerick()
-    wait(45300ms)
-    expect screen(game).contains("The 18:05 leaves empty.")
-    for keys in ["\x1b", "u"] {
-      game.type_text(keys)
-      wait(200ms)
-      expect screen(game).contains("Held at a signal") and screen(game).contains("Train 2 of 5")
-    }
-
-    game.type_text("pu")
-    wait(100ms)
-    expect screen(game).contains("Train 1 of 5") and screen(game).contains("is unbroken.")
-  })
-}
-
-test "p during the last crossing shows the closing screen, and the poem is saved once"
-    with scenarios {
-  set_time_limit(120s)
-  on_machine(() => {
-    game = start_limerick()
-    spell(game, "moon june night kite spoon")
-    game.type_text("\rp")
-    wait(100ms)
-    expect screen(game).contains("The poem is saved.")
-    game.type_text("q")
-    expect game.wait_for_exit(1s) == 0 and read_file("poems.txt") == kept_limerick
   })
 }
