@@ -40,17 +40,24 @@ pub fn has_printed(game: HostProcess, text: Str) -> Bool {
   game.terminal_output().replace("\r", "").contains(text)
 }
 
-pub fn start_game(arguments: Str) -> HostProcess {
-  game = start_command(arguments, has_terminal: true)
+// Goes on from the welcome screen to the first row.
+fn begin(game: HostProcess) -> HostProcess {
   game.type_text("\r")
   expect becomes_true(1s, () => screen(game).contains("╡"))
   game
 }
 
-pub fn start_limerick(list: [u8] = short_list) -> HostProcess {
-  write_file("list", list)
-  start_game("--words list --seed 5 --form limerick")
+pub fn start_game(arguments: Str) -> HostProcess {
+  begin(start_command(arguments, has_terminal: true))
 }
+
+// This stops at the welcome screen.
+pub fn open_limerick(list: [u8] = short_list) -> HostProcess {
+  write_file("list", list)
+  start_command("--words list --seed 5 --form limerick", has_terminal: true)
+}
+
+pub fn start_limerick(list: [u8] = short_list) -> HostProcess { begin(open_limerick(list)) }
 
 // Starts a game whose only word is this letter, and catches it.
 pub fn catch_word(letter: Str, arguments: Str = "") -> HostProcess {

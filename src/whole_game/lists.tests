@@ -45,12 +45,31 @@ test "names outside ASCII rhyme, and case is ignored only from A to Z" with scen
   })
 }
 
+test "an accent that's typed apart makes another name, and counts as a character" with scenarios {
+  set_time_limit(120s)
+  on_machine(() => {
+    apart = "e\u{301}"
+    expect_refused(apart.repeat(21) + ": moon", 1, "over 40 characters")
+    expect total_for_moon_and_june("\u{e9}: moon\n{apart}: june") == "(limerick, 32 points)"
+    _ = start_limerick(apart.repeat(20) + ": moon")
+  })
+}
+
 test "a list that can't be played is refused" with scenarios {
   on_machine(() => {
     write_file("long", "nightingale")
     (name, reason) = each(("missing", "no such file"), ("long", "no word of 1 to 8 letters"))
     result = run_command("--words {name}", has_terminal: true)
     expect result.exit_code == 2 and result.stderr.contains(reason)
+  })
+}
+
+test "a list that's empty, or only a comment, is refused as having no word" with scenarios {
+  on_machine(() => {
+    write_file("list", each("", "# oon: moon"))
+    result = run_command("--words list", has_terminal: true)
+    expect result.exit_code == 2 and result.stderr.contains("has no word")
+    expect read_file("poems.txt") is none
   })
 }
 
@@ -66,6 +85,7 @@ test "a list with a badly written rhyme name is refused, with its line and the r
     with scenarios {
   on_machine(() => {
     expect_refused("owl howl prowl oon: moon june", 1, "space or tab")
+    expect_refused("long\to: go", 1, "a space or tab")
     expect_refused("oon: moon june ight: night kite", 1, "more than one colon")
     expect_refused("oon: # by ear\nmoon\njune", 1, "no word after")
     expect_refused("a".repeat(41) + ": moon", 1, "over 40 characters")

@@ -1,7 +1,7 @@
 // The seed, the pace and the form, and the check at the start on the file that --poems names.
 import io
 import sim
-import server/scenarios { run_command, start_command, wait, write_file }
+import server/scenarios { becomes_true, read_file, run_command, start_command, wait, write_file }
 import ../samples { poem_of_a }
 import ./helpers { catch_word, has_printed, on_machine, screen, start_game }
 
@@ -49,6 +49,25 @@ test "an unknown form is refused with a list of the five" with scenarios {
     result = run_command("--form {each("haiku", "son", "Ballad")}", has_terminal: true)
     expect result.exit_code == 2
     for name in "free limerick ballad terza sonnet".words() { expect result.stderr.contains(name) }
+  })
+}
+
+test "an unknown pace is refused with a list of the three" with scenarios {
+  on_machine(() => {
+    result = run_command("--pace fast", has_terminal: true)
+    expect result.exit_code == 2 and read_file("poems.txt") is none
+    for name in "sleeper local express".words() { expect result.stderr.contains(name) }
+  })
+}
+
+test "a seed is refused unless it's from 0 to 2^64 - 1" with scenarios {
+  on_machine(() => {
+    result = run_command("--seed {each("-1", "18446744073709551616")}", has_terminal: true)
+    expect result.exit_code == 2 and result.stderr.contains("out of range")
+    expect read_file("poems.txt") is none
+
+    game = start_command("--seed 18446744073709551615", has_terminal: true)
+    expect becomes_true(1s, () => screen(game).contains("Press Enter to begin"))
   })
 }
 

@@ -1,8 +1,9 @@
 // Holding the game, by a key or by shrinking the terminal.
-import server/scenarios { becomes_true, read_file, wait }
+import server/scenarios { HostProcess, becomes_true, read_file, wait }
 import ../samples { kept_limerick, letter_list }
 import ./helpers {
-  catch_word, expect_train_at, on_machine, screen, spell, start_game, start_limerick, under_brake,
+  catch_word, expect_train_at, on_machine, open_limerick, screen, spell, start_game, start_limerick,
+  under_brake,
 }
 
 test "p, Esc and Ctrl-Z each hold the game until the player goes on" with scenarios {
@@ -17,6 +18,31 @@ test "p, Esc and Ctrl-Z each hold the game until the player goes on" with scenar
     letter = under_brake(game)
     game.type_text("p")
     expect becomes_true(1s, () => under_brake(game) != letter)
+  })
+}
+
+fn expect_no_change(game: HostProcess, key: Str) {
+  before = screen(game)
+  game.type_text(key)
+  wait(500ms)
+  expect screen(game) == before
+}
+
+test "Esc only pauses, and the board's keys do nothing until the pause ends" with scenarios {
+  on_machine(() => {
+    game = open_limerick()
+    expect becomes_true(1s, () => screen(game).contains("Press Enter to begin"))
+    expect_no_change(game, "\x1b")
+    game.type_text("\r \x1b")
+    expect becomes_true(1s, () => screen(game).contains("Held at a signal"))
+    caught = Char(under_brake(game).upper_ascii())
+    for key in ["\x1b", "d", "x"] { expect_no_change(game, key) }
+
+    game.type_text(" ")
+    wait(100ms)
+    shown = screen(game)
+    expect not shown.contains("Held at a signal") and shown.lines()[2].ends_with(" {caught}·······")
+    expect shown.lines()[12].trim().starts_with("║")  // The brake is in the first column.
   })
 }
 

@@ -1,11 +1,29 @@
 // Taking the terminal, painting it and giving it back to the shell.
 import server/scenarios { becomes_true, run_command, wait }
-import ./helpers { has_printed, on_machine, start_game }
+import ./helpers { has_printed, on_machine, open_limerick, screen, start_game }
 
 test "it says so if there's no terminal" with scenarios {
   on_machine(() => {
     result = run_command("")
     expect result.exit_code == 1 and result.stderr.contains("can't use the terminal")
+  })
+}
+
+test "a welcome screen with no room takes no key but q" with scenarios {
+  on_machine(() => {
+    game = open_limerick()
+    game.resize(71, 24)
+    expect becomes_true(1s, () => screen(game).contains("The board needs 72 by 24."))
+    game.type_text("\x1b[C\r")
+    wait(100ms)
+    game.resize(72, 24)
+    expect becomes_true(1s, () => screen(game).contains("Press Enter to begin"))
+    expect screen(game).contains("[limerick]")
+
+    game.resize(72, 23)
+    expect becomes_true(1s, () => screen(game).contains("The board needs 72 by 24."))
+    game.type_text("Q")
+    expect game.wait_for_exit(1s) == 0
   })
 }
 
