@@ -49,21 +49,21 @@ spec fn makes_word(game: Evening, column: Column, letter: Letter) -> Bool {
   any word in game.list { leads_to(word, game, column, letter) }
 }
 
-spec fn makes_rhyme(game: Evening, column: Column, letter: Letter) -> Bool {
+spec fn makes_double(game: Evening, column: Column, letter: Letter) -> Bool {
   any word in game.list {
     leads_to(word, game, column, letter) and poem.doubles(game.poem, word)
   }
 }
 
 fn letter_style(game: Evening, column: Column, letter: Letter) -> Style {
-  // Pink leads to a rhyme, green to a word but no rhyme, and gray to nothing.
-  claim (result.color == pink) == makes_rhyme(game, column, letter)
+  // Pink leads to a word that doubles, green only to other words, and gray to nothing.
+  claim (result.color == pink) == makes_double(game, column, letter)
   claim (result.color == green)
-    == (makes_word(game, column, letter) and not makes_rhyme(game, column, letter))
+    == (makes_word(game, column, letter) and not makes_double(game, column, letter))
   claim (result.color == gray) == not makes_word(game, column, letter)
 
   if not game.outlook.useful.has(column, letter) { return unlit }
-  bold(if game.outlook.rhyming.has(column, letter) { pink } else { green })
+  bold(if game.outlook.doubling.has(column, letter) { pink } else { green })
 }
 
 fn flap_style(game: Evening, column: Column, flap: Flap) -> Style {

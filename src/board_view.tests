@@ -8,26 +8,26 @@ fn board(game: Evening) -> Frame {
   frame
 }
 
-const rhymes = "june soon spoon tune balloon macaroon"
-const others = "a cab moon sea star zebra quiz platform"
+const doubling_words = "june soon spoon tune balloon macaroon"
+const other_words = "a cab moon sea star zebra quiz platform"
 
 // The poem has "moon" in it, so the board has pink letters as well as green.
 fn after_moon() -> Evening {
-  var game = evening_with("oon: {rhymes}\n{others}")
+  var game = evening_with("oon: {doubling_words}\n{other_words}")
   catch_letters(edit game, "moon")
   game.send()
   game
 }
 
 fn expected_color(caught: Str, column: Int, letter: u8) -> tui.Color {
-  fitting = "{rhymes} {others}".words().filter(word => {
+  fitting = "{doubling_words} {other_words}".words().filter(word => {
     word.get(column) == letter
       and List
         .filled_by(caught.size, at => at)
         .all(at => caught[at] == '.' or word.get(at) == caught[at])
   })
 
-  if fitting.any(word => rhymes.words().has(word)) { return pink }
+  if fitting.any(word => doubling_words.words().has(word)) { return pink }
   if fitting.is_empty() { gray } else { green }
 }
 

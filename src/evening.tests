@@ -99,7 +99,7 @@ test "a seed gives the free verse that it always has" {
   var game = evening_with(rhyming_list, 5), deals = List<Text>()
   for word in ["moon", "june", "soon", "spoon"] {
     letters = game.row.flaps.map(flap => "{Char(flap.letter)}{flap.period}").join(" ")
-    deals.push("{letters}: {game.outlook.others[..3].join(" ")}")
+    deals.push("{letters}: {game.outlook.other_ideas[..3].join(" ")}")
     catch_letters(edit game, word)
     game.send()
   }

@@ -89,23 +89,25 @@ const max_ideas = 24
 pub data Outlook {
   useful: Lights,
   spelled: Word?,
-  // The useful letters that lead to a rhyme.
-  rhyming: Lights,
-  // How many words still fit, and a few of those that would and wouldn't rhyme.
+  // The useful letters that lead to a word that would score double.
+  doubling: Lights,
+  // How many words still fit, and a few of those that would and wouldn't score double.
   fit_count: Size,
-  rhymes: List<Text>,
-  others: List<Text>,
-  // How many listed words could answer this line's rhyme or, if that isn't set, the spelled word.
-  answer_count: Size,
+  doubling_ideas: List<Text>,
+  other_ideas: List<Text>,
+  // How many listed words could answer this line's rhyme, if that's been set.
+  answers_to_line: Size?,
+  // How many listed words could answer the spelled word, if that would set a rhyme.
+  answers_to_spelled: Size?,
 }
 
 pub fn outlook(list: [Word], stops: Stops, so_far: Poem) -> Outlook {
   claim result.useful == useful_letters(list, stops)
   claim result.spelled == spelled_word(list, stops)
 
-  // A letter leads to a rhyme exactly when one of the words that make it useful would double.
+  // A letter is a doubling one exactly when one of the words that make it useful would double.
   claim every column: Column, letter: Letter {
-    result.rhyming.has(column, letter) == any word in list {
+    result.doubling.has(column, letter) == any word in list {
       has_letter(word.text, column, letter)
         and agrees_with(word.text, stops)
         and poem.doubles(so_far, word)
@@ -114,37 +116,43 @@ pub fn outlook(list: [Word], stops: Stops, so_far: Poem) -> Outlook {
 
   // The player is told that no word fits only if none does, and no suggestion is a dead end.
   claim result.fit_count == list.count(word => agrees_with(word.text, stops))
-  claim every idea in result.rhymes {
+  claim every idea in result.doubling_ideas {
     agrees_with(idea, stops)
       and any word in list { word.text == idea and poem.doubles(so_far, word) }
   }
 
-  claim every idea in result.others {
+  claim every idea in result.other_ideas {
     agrees_with(idea, stops) and any word in list { word.text == idea }
   }
 
   // The player is told that no answer is left exactly when none is.
   claim if so_far.word_to_answer() is not none {
-    (result.answer_count == 0) == every word in list { not poem.doubles(so_far, word) }
+    (result.answers_to_line == 0) == every word in list { not poem.doubles(so_far, word) }
   }
 
   spelled = spelled_word(list, stops)
-  rhymes = list.filter(word => so_far.would_double(word) and fits(word.text, stops))
+  doubling_words = list.filter(word => so_far.would_double(word) and fits(word.text, stops))
   Outlook {
     useful: useful_letters(list, stops),
     spelled,
-    rhyming: useful_letters(rhymes, stops),
+    doubling: useful_letters(doubling_words, stops),
     fit_count: list.count(word => fits(word.text, stops)),
-    rhymes: rhymes.first_items(max_ideas).map(word => "{word.text}"),
-    others: other_ideas(list, stops, so_far),
-    answer_count: count_answers(list, so_far, spelled),
+    doubling_ideas: doubling_words.first_items(max_ideas).map(word => "{word.text}"),
+    other_ideas: other_ideas(list, stops, so_far),
+    answers_to_line: if so_far.word_to_answer() is some(setter) {
+      count_answers(list, so_far, setter)
+    } else {
+      none
+    },
+    answers_to_spelled: if spelled is some(word) and so_far.role_of(word) is :sets {
+      count_answers(list, so_far, word)
+    } else {
+      none
+    },
   }
 }
 
-fn count_answers(list: [Word], so_far: Poem, spelled: Word?) -> Size {
-  if so_far.form is :free { return 0 }
-  earlier: Word? = so_far.word_to_answer()
-  setter = (earlier else spelled) else return 0
+fn count_answers(list: [Word], so_far: Poem, setter: Word) -> Size {
   list.count(word => so_far.could_answer(setter, word))
 }
 

@@ -40,14 +40,15 @@ test "a row spells a word only when it has all of its letters and no others" {
   expect spelled_word(list, stops_of(each("", "sta", "st.r", ".sea", "sea.t", "seat"))) is none
 }
 
-test "the words that still fit are counted, and the rhymes are set apart" {
+test "the words that still fit are counted, and those that would double are set apart" {
   list = words.parse("moon soon spoon noon sea tea").words
   var so_far = Poem(:free)
   so_far.add("All stations to", list[0])
   seen = outlook(list, stops_of("s"), so_far)
-  expect seen.fit_count == 3 and seen.rhymes == ["soon", "spoon"] and seen.others == ["sea"]
+  expect seen.fit_count == 3
+  expect seen.doubling_ideas == ["soon", "spoon"] and seen.other_ideas == ["sea"]
   expect lit_letters(seen.useful) == "s|eop|ao|no|n|||"
-  expect lit_letters(seen.rhyming) == "s|op|o|no|n|||"
+  expect lit_letters(seen.doubling) == "s|op|o|no|n|||"
 }
 
 test "each train suggests other words from a long list" {
@@ -55,7 +56,7 @@ test "each train suggests other words from a long list" {
   form = each(Form.all)
   var so_far = Poem(form), suggested = Set<Text>()
   for _ in 0..form.line_count {
-    suggested.extend(outlook(list, stops_of(""), so_far).others)
+    suggested.extend(outlook(list, stops_of(""), so_far).other_ideas)
     so_far.add("All stations to", none)
   }
 

@@ -1,12 +1,14 @@
 // The evening's poem, and what its words score.
+//
+// Words rhyme if they have the same sound. It takes more than that to score double: see `doubles`.
 import ./forms { Form }
 import ./row
 import ./words { Word }
 
-// The most is for a rhyme that fills the row.
+// The most is for a doubled word that fills the row.
 pub type Points = Int where 0 <= it <= 2 * row.width * row.width
 
-// What a line does for its form. In free verse a rhyme answers, and any other line is plain.
+// What a line does for its form. In free verse a word that doubles answers, and any other is plain.
 pub type Role = sets | answers | breaks | plain
 
 // Each train's announcement opens a line, and its row ends it. A row that was wiped has no word.

@@ -222,7 +222,7 @@ fn right_aligned(edit frame: Frame, y: Int, text: Str, style: tui.Style) {
 fn draw_word_to_answer(edit frame: Frame, game: Evening) {
   setter = game.poem.word_to_answer() else return
   name = setter.text.upper_ascii()
-  if game.outlook.answer_count == 0 {
+  if game.outlook.answers_to_line == 0 {
     right_aligned(edit frame, form_row, "No answer to {name} is left.", bold(red))
   } else {
     right_aligned(edit frame, form_row, "Rhyme with {name}.", bold(amber))
@@ -284,8 +284,8 @@ fn draw_status(edit frame: Frame, game: Evening) {
     )
   }
 
-  draw_ideas(edit frame, status_row + 1, "Rhymes:", game.outlook.rhymes, pink)
-  draw_ideas(edit frame, status_row + 2, " Ideas:", game.outlook.others, cream)
+  draw_ideas(edit frame, status_row + 1, "Rhymes:", game.outlook.doubling_ideas, pink)
+  draw_ideas(edit frame, status_row + 2, " Ideas:", game.outlook.other_ideas, cream)
 }
 
 fn draw_finished_word(edit frame: Frame, game: Evening, word: Word) {
@@ -301,9 +301,8 @@ fn draw_finished_word(edit frame: Frame, game: Evening, word: Word) {
   text = "{word.text.upper_ascii()}{effect}! Enter sends it for {game.poem.points_for(word)}."
   centered(edit frame, status_row, text, bold(if role is :breaks { red } else { green }))
 
-  // This row is free, since a line whose rhyme isn't set has no rhymes to suggest.
-  if role is :sets {
-    count = game.outlook.answer_count
+  // This row is free, since a line whose rhyme isn't set has no doubling ideas.
+  if game.outlook.answers_to_spelled is some(count) {
     answers = if count == 0 { "No word" } else { count.with_noun("word", "words") }
     color = if count == 0 { red } else { cream }
     centered(edit frame, status_row + 1, "{answers} could answer it.", ink(color))

@@ -97,7 +97,7 @@ test "the screen suggests words, and lists a column's last few useful letters" {
   expect screen(state).contains("No word fits")
 }
 
-test "rhymes are suggested in pink, and only a rhyme is announced as one" {
+test "words that would double are suggested in pink, and no other is said to rhyme" {
   var state = playing("moon soon sea")
   catch_letters(edit state.evening, "moon")
   state.evening.send()
