@@ -14,7 +14,7 @@ pub type Evening {
   pub readonly list: List<Word>,
   pub readonly row: Row,
   pub readonly poem: Poem,
-  // A list can be long, so this is only worked out when a flap is stopped or let go.
+  // A list can be long, so this is only refreshed when the stopped letters or the poem change.
   pub readonly outlook: Outlook,
   pub readonly ticks_waited: Size,
   pub readonly has_call_back: Bool = true,
@@ -90,7 +90,7 @@ pub fn Evening.choose(edit self, form: Form) {
 
   if @train() > 0 or form == @poem.form { return }
   @poem = Poem(form)
-  @outlook = hints.outlook(@list, @row.stops(), @poem)
+  @outlook.refresh(@list, @row, @poem)
 }
 
 pub spec fn differs_only_in_form(before: Evening, after: Evening) -> Bool {
@@ -124,12 +124,12 @@ pub fn Evening.pull_brake(edit self) {
   claim row.is_brake_pulled(old @row, @row)
 
   @row.pull_brake()
-  @outlook = hints.outlook(@list, @row.stops(), @poem)
+  @outlook.refresh(@list, @row, @poem)
 }
 
 pub fn Evening.release_all(edit self) {
   @row.release_all()
-  @outlook = hints.outlook(@list, @row.stops(), @poem)
+  @outlook.refresh(@list, @row, @poem)
 }
 
 pub spec fn Evening.has_word_to_send(self) -> Bool {
@@ -183,7 +183,7 @@ fn Evening.depart(edit self) {
   @poem.add(copy @announcement(), @outlook.spelled)
   @row.wipe(shuffled_periods(edit @rng))
   @ticks_waited = 0
-  @outlook = hints.outlook(@list, @row.stops(), @poem)
+  @outlook.refresh(@list, @row, @poem)
 }
 
 // The call-back is spent, and the latest line is gone. Its train has all of its time again, with
@@ -214,5 +214,5 @@ pub fn Evening.call_back(edit self) {
   @has_call_back = false
   @poem.remove_last()
   @ticks_waited = 0
-  @outlook = hints.outlook(@list, @row.stops(), @poem)
+  @outlook.refresh(@list, @row, @poem)
 }

@@ -1,6 +1,6 @@
 // Which words a row can still become, and which letters lead to them.
 import ./poem { Poem }
-import ./row { Column, Letter, Stops, width }
+import ./row { Column, Letter, Row, Stops, width }
 import ./words { Word }
 
 // A set of letters for each column.
@@ -150,6 +150,10 @@ pub fn outlook(list: [Word], stops: Stops, so_far: Poem) -> Outlook {
       none
     },
   }
+}
+
+pub fn Outlook.refresh(edit self, list: [Word], board: Row, so_far: Poem) {
+  self = outlook(list, board.stops(), so_far)
 }
 
 fn count_answers(list: [Word], so_far: Poem, setter: Word) -> Size {
