@@ -86,7 +86,7 @@ The proofs cover the game's rules, and what it decides to show. Reading keys fro
 - **Saving.** When the game ends, either the whole of that text has been saved or the exit code is 1. A save is tried as soon as the last row departs, none follows one that succeeded, and the game counts the poem as saved exactly when it is. Saving comes before the screen is given back, and no one try waits over 5 seconds for a locked file. Which file it goes to, when the last row's save gives up, and that the try after a failed save doesn't repeat the poem are only tested.
 - **Earlier poems.** The only way that the program changes a file is by Stet's call for adding to its end. The check at the start only opens it, or creates it empty. A full disk, and two players who save at once, are only tested.
 - **A huge terminal.** No frame is over 1,000 wide or high, whatever size the terminal reports.
-- **Crashes.** No bad index or arithmetic in the game's own code can crash it, short of a counter running out. One thing is checked at run time instead: that a crossing train has a line to show.
+- **Crashes.** No bad index or arithmetic in the game's own code can crash it, short of a counter running out.
 
 ## What else is only tested
 - Reading or refusing a list, reading the command line, and refusing a file of poems that can't be added to.

@@ -13,25 +13,38 @@ pub data Crossing { row: Row, has_fit: Bool, ticks: CrossingTime = 0 }
 
 type CrossingTime = Int where 0 <= it <= crossing_ticks
 
-pub type Scene = welcome | playing | paused | crossing(Crossing)
+// Which screen is showing, if the terminal has room for it.
+pub type Scene = welcome | playing | paused | crossing(Crossing) | closing | closing_paused
 
-pub data App {
-  evening: Evening,
+pub type App {
+  pub readonly evening: Evening,
   // How many of the list's entries the board can't show.
-  skipped_words: Int = 0,
-  scene: Scene = :welcome,
+  pub readonly skipped_words: Int,
+  pub readonly scene: Scene = :welcome,
   // Whether the terminal is large enough to show the board.
-  has_room: Bool = true,
-  has_quit: Bool = false,
-  save: SaveStatus = :not_due,
+  pub readonly has_room: Bool = true,
+  pub readonly has_quit: Bool = false,
+  pub save: SaveStatus = :not_due,
+}
+  // The scene keeps step with the evening.
+  claim match @scene {
+    :welcome => @evening.train() == 0
+    :playing | :paused => not @evening.is_over()
+    :crossing(_) => @evening.train() > 0
+    :closing | :closing_paused => @evening.is_over()
+  }
+
+pub fn App.new(take game: Evening, skipped_words: Int = 0) -> App {
+  require game.train() == 0
+
+  App { evening: game, skipped_words }
 }
 
 // The board is showing, and the keys work on it.
-pub spec fn App.is_in_play(self) -> Bool {
-  @scene is :playing and @has_room and not @evening.is_over()
-}
+pub spec fn App.is_in_play(self) -> Bool { @scene is :playing and @has_room }
 
-spec fn App.is_running(self) -> Bool { @scene is not :welcome | :paused and @has_room }
+// The evening has begun, and isn't paused.
+spec fn App.is_running(self) -> Bool { @scene is :playing | :crossing(_) | :closing and @has_room }
 
 spec fn App.is_choosing(self) -> Bool { @scene is :welcome and @has_room }
 
@@ -40,8 +53,7 @@ spec fn App.is_choosing(self) -> Bool { @scene is :welcome and @has_room }
 spec fn App.is_open_to_call_back(self) -> Bool {
   @evening.has_call_back
     and @evening.poem.lines.size > 0
-    and @scene is :playing | :crossing(_)
-    and @has_room
+    and @is_running()
     and not @has_quit
     and (@save is :not_due | :waiting(_) or (@save is :failed(e) and e.reason is :busy))
 }
@@ -102,7 +114,7 @@ pub fn App.press(edit self, key: Key) {
 
   // Once the evening has begun, Esc and p pause it wherever it has got to, and at no cost.
   claim if (old self).is_running() and key is :escape | :char('p' | 'P') {
-    @scene is :paused and identical(@evening, old @evening)
+    @scene is :paused | :closing_paused and identical(@evening, old @evening)
   }
 
   // Wherever the player is, q leaves, and no other key does.
@@ -142,14 +154,14 @@ pub fn App.press(edit self, key: Key) {
   if key is :char('q' | 'Q') { @has_quit = true }
   if not @has_room { return }
   match @scene {
-    :paused if @evening.is_over() and key is :enter | :char(' ') => {}
     :welcome | :paused if key is :enter | :char(' ' | 'p' | 'P') => @scene = :playing
     :welcome if is_left(key) => @evening.choose(@evening.poem.form.previous())
     :welcome if is_right(key) => @evening.choose(@evening.poem.form.next())
-    :playing | :crossing(_) if key is :char('u' | 'U') => @call_back()
-    :playing | :crossing(_) if key is :escape | :char('p' | 'P') => @pause()
-    :playing if not @evening.is_over() => @play(key)
-    :welcome | :playing | :paused | :crossing(_) => {}
+    :playing | :crossing(_) | :closing if key is :char('u' | 'U') => @call_back()
+    :playing | :crossing(_) | :closing if key is :escape | :char('p' | 'P') => @pause()
+    :playing => @play(key)
+    :closing_paused if key is :char('p' | 'P') => @scene = :closing
+    :welcome | :paused | :crossing(_) | :closing | :closing_paused => {}
   }
 }
 
@@ -162,10 +174,12 @@ fn App.play(edit self, key: Key) {
     _ if is_right(key) => @evening.move_right()
     :char(' ') => @evening.pull_brake()
     :backspace | :char('x' | 'X') => @evening.release_all()
-    :enter => @watch_for_train((edit game) => game.send())
+    :enter => @send()
     else => {}
   }
 }
+
+pub fn App.send(edit self) { @watch_for_train((edit game) => game.send()) }
 
 // The file is only ever added to, so a row that may be in it has gone for good.
 pub fn App.can_call_back(self) -> Bool {
@@ -182,14 +196,23 @@ fn App.call_back(edit self) {
 // A crossing train has already written its line, so a pause can cut it short.
 pub fn App.pause(edit self) {
   claim identical(@evening, old @evening)
-  claim if old @scene is :welcome { @scene is :welcome } else { @scene is :paused }
+  claim if old @scene is :welcome {
+    @scene is :welcome
+  } else {
+    @scene is :paused | :closing_paused
+  }
 
-  if @scene is :playing | :crossing(_) { @scene = :paused }
+  if @scene is :welcome { return }
+  @scene = if @evening.is_over() { :closing_paused } else { :paused }
 }
 
 pub fn App.set_room(edit self, has_room: Bool) {
   claim identical(@evening, old @evening)
-  claim if has_room { identical(@scene, old @scene) } else { @scene is :welcome | :paused }
+  claim if has_room {
+    identical(@scene, old @scene)
+  } else {
+    @scene is :welcome | :paused | :closing_paused
+  }
 
   @has_room = has_room
   if not has_room { @pause() }
@@ -210,8 +233,8 @@ pub fn App.tick(edit self) {
   // Time neither uses the call-back nor gives it back.
   claim @evening.has_call_back == old @evening.has_call_back
 
-  // No time passes on the welcome screen, in a pause or while a train crosses.
-  claim if old @scene is :playing and not (old @evening).is_over() {
+  // No time passes on the welcome or closing screen, in a pause or while a train crosses.
+  claim if old @scene is :playing {
     evening.keeps_time(old @evening, @evening)
   } else {
     identical(@evening, old @evening)
@@ -222,7 +245,7 @@ pub fn App.tick(edit self) {
   } else if edit @scene is :crossing(train) and train.ticks < crossing_ticks {
     train.ticks += 1
   } else if @scene is :crossing(_) {
-    @scene = :playing
+    @scene = if @evening.is_over() { :closing } else { :playing }
   }
 }
 

@@ -1,14 +1,20 @@
-import ./evening { catch_letters, evening_with }
+import ./evening { evening_with }
 import ./hints { stops_of }
 
-pub fn playing(list: Str) -> App { App { evening: evening_with(list), scene: :playing } }
+pub fn playing(list: Str, seed: u64 = 1, form: Form = :free) -> App {
+  App { ..App(evening_with(list, seed, form)), scene: :playing }
+}
+
+pub fn catch_letters(edit state: App, pattern: Str) {
+  evening.catch_letters(edit state.evening, pattern)
+}
 
 pub fn run_for(edit state: App, ticks: Int) {
   for _ in 0..ticks { state.tick() }
 }
 
 test "nothing moves before the game starts, or while it's paused" {
-  var state = App { evening: evening_with("sea") }
+  var state = App(evening_with("sea"))
   run_for(edit state, 100)
   state.press(:char(' '))
   run_for(edit state, 3)
@@ -30,7 +36,7 @@ test "the game waits while the terminal is too small, and until the player is re
 
 test "Space catches nothing while a train crosses, and the next train loses no time" {
   var state = playing("sea")
-  catch_letters(edit state.evening, "sea")
+  catch_letters(edit state, "sea")
   state.press(:enter)
   state.press(:char(' '))
   run_for(edit state, crossing_ticks + 1)
@@ -61,14 +67,14 @@ test "each of the keys for left and right moves the brake its own way" {
 
 test "Backspace and x let every flap go, and leave the brake where it is" {
   var state = playing("sea")
-  catch_letters(edit state.evening, "s.a....z")
+  catch_letters(edit state, "s.a....z")
   expect state.evening.row.stops() == stops_of("s.a....z")
   state.press(each(:backspace, :char('x'), :char('X')))
   expect state.evening.row.stops() == stops_of("") and state.evening.row.brake == 7
 }
 
 test "Enter, Space and p each start the game or end a pause, and an arrow does neither" {
-  var state = App { evening: evening_with("sea"), scene: each(:welcome, :paused) }
+  var state = App { ..App(evening_with("sea")), scene: each(:welcome, :paused) }
   state.press(:right)
   expect state.scene is not :playing
   state.press(each(:enter, :char(' '), :char('p'), :char('P')))
@@ -78,7 +84,7 @@ test "Enter, Space and p each start the game or end a pause, and an arrow does n
 test "the brake's keys choose the form on the welcome screen, and stop at the ends" {
   (left, right): (Key, Key) =
     each((:left, :right), (:char('a'), :char('D')), (:char('H'), :char('l')))
-  var state = App { evening: evening_with("sea") }, seen = List<Text>()
+  var state = App(evening_with("sea")), seen = List<Text>()
   for key in [left] + List.filled(5, right) + [left, left] {
     state.press(key)
     seen.push(state.evening.poem.form.name)
@@ -92,7 +98,7 @@ test "the brake's keys choose the form on the welcome screen, and stop at the en
 // The first row has just departed, and its train is crossing.
 fn after_one_row() -> App {
   var state = playing("sea")
-  catch_letters(edit state.evening, "sea")
+  catch_letters(edit state, "sea")
   state.press(:enter)
   state
 }
@@ -109,7 +115,7 @@ test "u calls a row back as its train crosses or at any time after, and the boar
 test "u does nothing before a row departs, in a pause, without room or after q, and isn't used up" {
   var state = after_one_row()
   match each(0..6) {
-    0 => state = App { evening: evening_with("sea") }
+    0 => state = App(evening_with("sea"))
     1 => state = playing("sea")
     2 => state.pause()
     3 => state.set_room(false)
@@ -138,7 +144,7 @@ test "only p ends a pause on the closing screen" {
   var state = playing("sea")
   run_for(edit state, 20_000)
   for key in [Key.escape, :char(' '), :enter] { state.press(key) }
-  expect state.evening.is_over() and state.scene is :paused
+  expect state.evening.is_over() and state.scene is :closing_paused
   state.press(:char('p'))
-  expect state.scene is :playing
+  expect state.scene is :closing
 }

@@ -9,7 +9,7 @@ import screen_io { ScreenIo }
 import terminal
 import extra/tui
 import ./app { App }
-import ./book { SaveStatus }
+import ./book
 import ./evening { Evening }
 import ./forms { Form }
 import ./play
@@ -81,22 +81,22 @@ spec fn is_saved(game: Evening) -> Bool {
   game.is_over() and game.poem.text() is some(text) and book.save(text: text) returned _
 }
 
-fn end_evening(edit game: Evening, poems: Path, save: SaveStatus) {
+fn end_evening(edit state: App, poems: Path) {
   // A finished word that's still on the board goes into the poem, and then all of that is saved.
-  claim if (old game).has_word_to_send() {
-    evening.has_departed(old game, game)
+  claim if (old state.evening).has_word_to_send() {
+    evening.has_departed(old state.evening, state.evening)
   } else {
-    identical(game.poem, old game.poem)
+    identical(state.evening.poem, old state.evening.poem)
   }
 
-  claim if succeeds and save is not :saved and game.poem.text() is some(text) {
+  claim if succeeds and old state.save is not :saved and state.evening.poem.text() is some(text) {
     book.save(text: text) returned _
   }
 
-  game.send()
-  if save is :saved { return }
-  text = game.poem.text() else return
-  if save is :failed(e) and book.was_left_behind(poems, text, e) { fail e }
+  state.send()
+  if state.save is :saved { return }
+  text = state.evening.poem.text() else return
+  if state.save is :failed(e) and book.was_left_behind(poems, text, e) { fail e }
   book.save(poems, text, book.lock_wait)
 }
 
@@ -105,7 +105,7 @@ fn play_on_screen(edit state: App, tick: Duration, poems: Path) -> u8 {
   var save_error: io.Error? = none
   (exit_code, received) = terminal.full_screen(time_to_stop, screen => {
     ending = with ScreenIo = screen.io() { play.run(edit state, tick, poems) }
-    end_evening(edit state.evening, poems, state.save) catch e { save_error = e }
+    end_evening(edit state, poems) catch e { save_error = e }
 
     ending.exit_code
   }) catch e {
@@ -127,8 +127,8 @@ fn play_on_screen(edit state: App, tick: Duration, poems: Path) -> u8 {
 fn main() -> u8 {
   // However the game ends, the poem is saved, and only once.
   claim after play.run(_, _, _) returned _ { end_evening called }
-  claim before end_evening(game, _, save) {
-    if save is :saved { is_saved(game) }
+  claim before end_evening(ended, _) {
+    if ended.save is :saved { is_saved(ended.evening) }
   }
 
   claim before io.append_lines(_, _, _, _) { io.append_lines never returned _ }
@@ -169,6 +169,6 @@ fn main() -> u8 {
   }
 
   seed = options.seed else Random.bytes(8).load_le64(0)
-  var state = App { evening: Evening(list.words, seed, options.form), skipped_words: list.skipped }
+  var state = App(Evening(list.words, seed, options.form), list.skipped)
   play_on_screen(edit state, options.pace.tick, poems)
 }

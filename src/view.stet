@@ -2,7 +2,6 @@
 import extra/tui { Frame }
 import ./app { App, Crossing }
 import ./board_view
-import ./book { SaveStatus }
 import ./evening { Evening }
 import ./forms { Form }
 import ./paint { amber, bold, centered, cream, gray, green, ink, pink, red, slate }
@@ -36,18 +35,9 @@ pub fn draw(state: App, size: (Int, Int)) -> Frame {
   var stage = paint.blank((paint.columns, paint.rows))
   match state.scene {
     :welcome => draw_welcome(edit stage, state.evening, state.skipped_words)
-    :playing | :paused if state.evening.is_over() => {
-      draw_closing(edit stage, state.evening.poem, state.save)
-      centered(edit stage, help_row, closing_help(state), ink(gray))
-    }
-    :playing | :paused => {
-      draw_game(edit stage, state.evening, is_paused: state.scene is :paused)
-      draw_call_back(edit stage, state)
-    }
-    :crossing(train) => {
-      draw_crossing(edit stage, state.evening, train)
-      draw_call_back(edit stage, state)
-    }
+    :playing | :paused => draw_game(edit stage, state)
+    :crossing(train) => draw_crossing(edit stage, state, train)
+    :closing | :closing_paused => draw_closing(edit stage, state)
   }
 
   frame.put_frame((frame.columns - paint.columns) / 2, (frame.rows - paint.rows) / 2, stage)
@@ -121,27 +111,32 @@ fn draw_forms(edit frame: Frame, y: Int, chosen: Form) {
   }
 }
 
-fn draw_game(edit frame: Frame, game: Evening, is_paused: Bool) {
-  require not game.is_over()
+fn draw_game(edit frame: Frame, state: App) {
+  require state.scene is :playing | :paused
 
+  game = state.evening
   draw_header(edit frame, game.poem, game.train())
   draw_word_to_answer(edit frame, game)
   draw_verse(edit frame, game)
   board_view.draw(edit frame, game)
-  if is_paused {
+  if state.scene is :paused {
     centered(edit frame, status_row, "Held at a signal. Press p to go on.", bold(amber))
   } else {
     draw_status(edit frame, game)
   }
 
+  draw_call_back(edit frame, state)
   draw_track(edit frame, game)
   help = "←→ move  Space catch/let go  Enter send  x clear  p pause  q quit"
   centered(edit frame, help_row, help, ink(gray))
 }
 
-fn draw_crossing(edit frame: Frame, game: Evening, train: Crossing) {
+fn draw_crossing(edit frame: Frame, state: App, train: Crossing) {
+  require state.evening.train() > 0
+
+  game = state.evening
   lines = game.poem.lines
-  last = Size.of(lines.size - 1) else panic("a train crosses only after it has written a line")
+  last = lines.size - 1
   draw_header(edit frame, game.poem, last)
   for index in game.poem.form.verse_start(last)..=last { draw_line(edit frame, game.poem, index) }
 
@@ -153,9 +148,12 @@ fn draw_crossing(edit frame: Frame, game: Evening, train: Crossing) {
     news = "{cargo} is now departing. +{lines[last].points}"
     centered(edit frame, status_row, news, bold(green))
   }
+
+  draw_call_back(edit frame, state)
 }
 
-fn draw_closing(edit frame: Frame, finished: Poem, save: SaveStatus) {
+fn draw_closing(edit frame: Frame, state: App) {
+  finished = state.evening.poem
   text = finished.text() else "The last train has gone, and not a word was caught."
   lines = text.lines()
   height = lines.size + if finished.is_kept() { 1 } else { 0 }
@@ -171,7 +169,7 @@ fn draw_closing(edit frame: Frame, finished: Poem, save: SaveStatus) {
 
   // A sonnet leaves no room for a blank row above the help.
   save_row = max(help_row - 2, top + height)
-  match save {
+  match state.save {
     :not_due => {}
     :waiting(_) => centered(edit frame, save_row, "Saving the poem...", ink(gray))
     :saved => centered(edit frame, save_row, "The poem is saved.", bold(green))
@@ -179,6 +177,8 @@ fn draw_closing(edit frame: Frame, finished: Poem, save: SaveStatus) {
       centered(edit frame, save_row, "The poem isn't saved yet. Leaving tries again.", bold(red))
     }
   }
+
+  centered(edit frame, help_row, closing_help(state), ink(gray))
 }
 
 fn closing_help(state: App) -> Text {
@@ -186,7 +186,7 @@ fn closing_help(state: App) -> Text {
   if not state.can_call_back() { return help }
 
   // Nothing else on this screen shows a pause, in which u does nothing.
-  keys = if state.scene is :paused { "p, then u," } else { "u" }
+  keys = if state.scene is :closing_paused { "p, then u," } else { "u" }
   "{help} Or {keys} to call back."
 }
 

@@ -1,5 +1,5 @@
-import ./app { playing, run_for }
-import ./evening { catch_letters, evening_with }
+import ./app { catch_letters, playing, run_for }
+import ./evening { evening_with }
 import ./paint
 import ./reading { cells, flap_style, letter_on_flap }
 import ./samples { ballad, rhyming_list, short_list, terza }
@@ -19,7 +19,7 @@ test "each flap shows its letter, and no two letters look alike" {
 
 test "of the letters that are coming, just the useful ones are capitals" {
   var state = playing("bat cat eat boy")
-  catch_letters(edit state.evening, ".a")
+  catch_letters(edit state, ".a")
   while state.evening.row.flaps[0].letter != 'a' { state.tick() }
   coming = screen(state).lines()[7..11].map(line => line[7..8])
   expect coming == ["E", "d", "C", "B"]
@@ -27,10 +27,10 @@ test "of the letters that are coming, just the useful ones are capitals" {
 
 test "the screen shows the verse, and what a finished word would score" {
   var state = playing("moon soon")
-  catch_letters(edit state.evening, "moon")
+  catch_letters(edit state, "moon")
   state.press(:enter)
   run_for(edit state, app.crossing_ticks + 1)
-  catch_letters(edit state.evening, "soon")
+  catch_letters(edit state, "soon")
   text = screen(state)
   expect text.contains("Train 2 of 12   Score 16") and text.contains("SOON····")
   expect text.contains("SOON, and it rhymes! Enter sends it for 32.")
@@ -39,7 +39,7 @@ test "the screen shows the verse, and what a finished word would score" {
 
 test "a train carries the word away, and the evening ends with the poem" {
   var state = playing("moon")
-  catch_letters(edit state.evening, "moon")
+  catch_letters(edit state, "moon")
   state.press(:enter)
   run_for(edit state, 32)
   expect screen(state).contains("█ M O O N ")
@@ -69,7 +69,7 @@ test "each verse is shown as it's written, and the closing screen has all three"
     expect plain_lines(state)[..7].filter(line => line != "")
       == ["{heading} {points[..train].sum()}"] + verse + ["{times[train]} {opening} ········"]
 
-    catch_letters(edit state.evening, word)
+    catch_letters(edit state, word)
     state.press(:enter)
     verse.push("{times[train]} {opening} {word} +{points[train]}")
     closing.push("{opening} {word}")
@@ -88,26 +88,24 @@ test "a terminal of any size can be drawn on" {
 
 test "the screen suggests words, and lists a column's last few useful letters" {
   var state = playing("moon soon sea tea")
-  catch_letters(edit state.evening, "moon")
-  state.evening.send()
-  catch_letters(edit state.evening, "s")
+  send(edit state, "moon")
+  catch_letters(edit state, "s")
   expect plain_lines(state)[16..20] == ["EO AO N", "2 words fit", "Rhymes: soon", "Ideas: sea"]
 
-  catch_letters(edit state.evening, ".z")
+  catch_letters(edit state, ".z")
   expect screen(state).contains("No word fits")
 }
 
 test "words that would double are suggested in pink, and no other is said to rhyme" {
   var state = playing("moon soon sea")
-  catch_letters(edit state.evening, "moon")
-  state.evening.send()
+  send(edit state, "moon")
   runs = draw(state, (72, 24)).runs()
   expect runs[18].any(run => run.text == "soon" and run.style.color == paint.pink)
   expect runs[19].any(
     run => run.text.words().list().sorted() == ["moon", "sea"] and run.style.color == paint.cream
   )
 
-  catch_letters(edit state.evening, "sea")
+  catch_letters(edit state, "sea")
   expect plain_lines(state)[17] == "SEA! Enter sends it for 9."
 }
 
@@ -128,7 +126,7 @@ test "the train creeps up to the signal, which turns red for its last seven seco
 
 test "a train wipes an unfinished row as it passes, and an evening of those has no poem" {
   var state = playing("sea")
-  catch_letters(edit state.evening, "s......z")
+  catch_letters(edit state, "s......z")
   run_for(edit state, state.evening.ticks_left() + app.crossing_ticks / 2)
   frame = draw(state, (72, 24))
   expect not flap_style(frame, 0).reverse and flap_style(frame, 7).reverse
@@ -142,14 +140,14 @@ test "a train wipes an unfinished row as it passes, and an evening of those has 
 
 test "a row that fits no word is still red as the train comes to wipe it" {
   var state = playing("sea")
-  catch_letters(edit state.evening, "x")
+  catch_letters(edit state, "x")
   run_for(edit state, state.evening.ticks_left())
   expect state.scene is :crossing(_)
   expect flap_style(draw(state, (72, 24)), 0).color == paint.red
 }
 
 test "the screen explains the colors and the keys" {
-  var state = App { ..playing("sea"), scene: :welcome }
+  var state = App(evening_with("sea"))
   expect screen(state).contains("Green capitals can still make a word.")
   expect screen(state).contains("Pink capitals lead to a rhyme.")
   state.press(:enter)
@@ -201,7 +199,7 @@ test "a stopped flap is amber if a word fits and red if none does, until the tra
   seed: u8,
 ) {
   list = "a be cab deaf egg fig hijack klaxon moon purest quiz vow wry oxygen stardust"
-  var state = App { evening: evening_with(list, seed), scene: :playing }
+  var state = playing(list, seed)
   for is_caught in caught {
     if is_caught { state.press(:char(' ')) }
     state.press(:right)
@@ -230,7 +228,7 @@ fn send(edit state: App, rows: Str) {
     if word == "-" {
       run_for(edit state, state.evening.ticks_left())
     } else {
-      catch_letters(edit state.evening, word)
+      catch_letters(edit state, word)
       state.press(:enter)
     }
 
@@ -239,14 +237,14 @@ fn send(edit state: App, rows: Str) {
 }
 
 fn after_sending(form: Form, rows: Str, list: Str = rhyming_list) -> App {
-  var state = App { evening: evening_with(list, 5, form), scene: :playing }
+  var state = playing(list, 5, form)
   send(edit state, rows)
   state
 }
 
 // What the screen would say if this word were finished, leaving out the suggestions.
 fn verdict(take state: App, word: Str) -> Text {
-  catch_letters(edit state.evening, word)
+  catch_letters(edit state, word)
   plain_lines(state)[17..19]
     .filter(line => line != "" and not line.starts_with("Rhymes:"))
     .join(" ")
@@ -294,7 +292,7 @@ test "the screen warns of a rhyme that nothing can answer" {
 
 test "a rhyme runs out when its words are used, and not when the stopped flaps fit none" {
   var state = after_sending(:limerick, "star")
-  catch_letters(edit state.evening, "orange")
+  catch_letters(edit state, "orange")
   expect plain_lines(state)[1] == "The limerick is unbroken. Rhyme with STAR."
   expect plain_lines(after_sending(:limerick, "star far sea key"))[1]
     == "The limerick is unbroken. No answer to STAR is left."
@@ -320,7 +318,7 @@ test "a limerick's five lines are shown with their letters, in play and as the l
     "B 19:38 The night mail carries kite +32",
   ]
   expect plain_lines(state)[2..7] == verse + ["A 20:09 This service terminates at ········"]
-  catch_letters(edit state.evening, "spoon")
+  catch_letters(edit state, "spoon")
   state.press(:enter)
   expect plain_lines(state)[..2]
     == ["POEMS NOW DEPARTING Train 5 of 5 Score 205", "The limerick is kept."]
@@ -336,7 +334,8 @@ test "the closing screen has room for the whole poem, any bonus and the save" {
     (:sonnet, "{ballad} gold cold", "(sonnet, kept, 518 points)", 140),
     (:sonnet, "{ballad} gold -", "(sonnet, 346 points)", none),
   )
-  state = App { ..after_sending(form, rows), save: :saved }
+  var state = after_sending(form, rows)
+  state.save = :saved
   whole = state.evening.poem.text() else panic("it has words")
   expect whole.ends_with("\n\n{total}\n")
 
@@ -358,7 +357,7 @@ test "the welcome screen shows the choice, and the chosen form's scheme, trains 
     (:terza, "ABA BCB CDC DD", 11, "a bonus of 110."),
     (:sonnet, "ABAB CDCD EFEF GG", 14, "a bonus of 140."),
   )
-  lines = plain_lines(App { evening: evening_with("sea", form: form), skipped_words: 2 })
+  lines = plain_lines(App(evening_with("sea", form: form), skipped_words: 2))
   choice = "←→ choose a form: free limerick ballad terza sonnet"
   expect lines[14] == choice.replace(form.name, "[{form.name}]") and lines[15] == scheme
   expect lines[17..21].any(line => line.ends_with(reward))
@@ -454,7 +453,7 @@ test "there's one call-back, and a press that does nothing doesn't use it" {
 
 test "a word that's on the board is judged afresh after a call-back" {
   var state = after_sending(:limerick, "moon june", short_list)
-  catch_letters(edit state.evening, "soon")
+  catch_letters(edit state, "soon")
   expect plain_lines(state)[17] == "SOON breaks the form! Enter sends it for 16."
   state.press(:char('u'))
   expect [0, 1, 2, 3].all(column => flap_style(draw(state, (72, 24)), column).reverse)
