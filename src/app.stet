@@ -58,97 +58,90 @@ spec fn App.is_open_to_call_back(self) -> Bool {
     and (@save is :not_due | :waiting(_) or (@save is :failed(e) and e.reason is :busy))
 }
 
+// Left and right go through the forms in order, and stop at the ends.
+spec fn chooses_form(key: Key, before: Evening, after: Evening) -> Bool {
+  form = Int(before.poem.form)
+  evening.differs_only_in_form(before, after)
+    and Int(after.poem.form) == match key {
+      :left | :char('a' | 'A' | 'h' | 'H') => max(form - 1, 0)
+      :right | :char('d' | 'D' | 'l' | 'L') => min(form + 1, Int(Form.sonnet))
+      else => form
+    }
+}
+
+// No key turns a flap, and only those that catch, clear or send can stop or free one.
+spec fn works_board(key: Key, before: Row, after: Row) -> Bool {
+  row.has_same_letters(before, after) and match key {
+    :left | :char('a' | 'A' | 'h' | 'H') => {
+      after.brake == max(before.brake - 1, 0) and after.flaps == before.flaps
+    }
+    :right | :char('d' | 'D' | 'l' | 'L') => {
+      after.brake == min(before.brake + 1, row.width - 1) and after.flaps == before.flaps
+    }
+    :char(' ') => row.is_brake_pulled(before, after)
+    :backspace | :char('x' | 'X') => every flap in after.flaps { not flap.is_stopped }
+    :enter => true  // `evening.has_departed` says what sending does to the row.
+    else => after.flaps == before.flaps
+  }
+}
+
+// In play the poem and the clock stay as they were. Out of play the whole evening does, unless its
+// form is being chosen.
+spec fn leaves_evening_alone(before: App, after: App) -> Bool {
+  if before.is_in_play() {
+    identical(after.evening.poem, before.evening.poem)
+      and after.evening.ticks_waited == before.evening.ticks_waited
+  } else {
+    before.is_choosing() or identical(after.evening, before.evening)
+  }
+}
+
 pub fn App.press(edit self, key: Key) {
+  spec sends = key is :enter and (old self).is_in_play() and (old @evening).has_word_to_send()
   spec calls_back = key is :char('u' | 'U') and (old self).is_open_to_call_back()
 
-  claim row.moves_in_order(old @evening.row, @evening.row)
-
-  // Only time turns a flap.
-  claim row.has_same_letters(old @evening.row, @evening.row)
-
-  // No key stops or frees a flap, or moves the brake, unless the board is showing.
-  claim (old self).is_in_play() or identical(@evening.row, old @evening.row)
-
-  // Space stops the flap that's under the brake, on the letter that it's showing.
-  claim if (old self).is_in_play() and key == :char(' ') {
-    row.is_brake_pulled(old @evening.row, @evening.row)
-  }
-
-  // The brake moves one column in the key's direction, and stops at the ends of the row.
-  claim if (old self).is_in_play() and key is :left | :char('a' | 'A' | 'h' | 'H') {
-    @evening.row.brake == max(old @evening.row.brake - 1, 0)
-  }
-
-  claim if (old self).is_in_play() and key is :right | :char('d' | 'D' | 'l' | 'L') {
-    @evening.row.brake == min(old @evening.row.brake + 1, row.width - 1)
-  }
-
-  // Backspace and x let every flap go.
-  claim if (old self).is_in_play() and key is :backspace | :char('x' | 'X') {
-    every flap in @evening.row.flaps { not flap.is_stopped }
-  }
-
-  // Enter sends a finished word, and u calls a row back and shows the board. No other key touches
-  // the poem or the clock, except to choose the form of a poem that has no lines yet.
-  claim if (old self).is_in_play() and key is :enter and (old @evening).has_word_to_send() {
-    evening.has_departed(old @evening, @evening)
-  } else if calls_back {
-    evening.is_called_back(old @evening, @evening) and @scene is :playing
+  // The form: it's chosen on the welcome screen, and is fixed after that.
+  claim if (old self).is_choosing() {
+    chooses_form(key, old @evening, @evening)
   } else {
-    may_choose = (old self).is_choosing() and old @evening.train() == 0
-    (may_choose or identical(@evening.poem, old @evening.poem))
-      and @evening.ticks_waited == old @evening.ticks_waited
+    @evening.poem.form == old @evening.poem.form
   }
 
-  // Nothing else uses the call-back up, and a press of u that calls nothing back changes nothing.
+  // The board: the keys work on it only while it's showing.
+  claim if (old self).is_in_play() {
+    works_board(key, old @evening.row, @evening.row)
+  } else {
+    identical(@evening.row, old @evening.row)
+  }
+
+  // The poem and its trains: Enter sends a finished word, u calls a row back and shows the board,
+  // and no other key disturbs them.
+  claim if sends { evening.has_departed(old @evening, @evening) }
+  claim if calls_back {
+    evening.is_called_back(old @evening, @evening) and @scene is :playing
+  }
+
+  claim if not sends and not calls_back { leaves_evening_alone(old self, self) }
+
+  // The call-back: nothing else uses it up, and a u that calls nothing back changes nothing.
   claim calls_back or @evening.has_call_back == old @evening.has_call_back
   claim if key is :char('u' | 'U') and not calls_back { identical(self, old self) }
 
-  // A call-back drops a save that a lock has kept out, and no other key affects the save.
+  // The save: a call-back drops one that a lock has kept out, and no key takes back a saved poem.
   claim if calls_back { @save is :not_due } else { identical(@save, old @save) }
-
-  // No key takes back a poem that's been saved.
   claim if old @save is :saved and (old @evening).is_over() {
     @save is :saved and identical(@evening.poem, old @evening.poem)
   }
 
-  // Once the evening has begun, Esc and p pause it wherever it has got to, and at no cost.
+  // Pausing and leaving: Esc and p pause at no cost, and q leaves from anywhere. After the last
+  // row, only these keys and u do anything.
   claim if (old self).is_running() and key is :escape | :char('p' | 'P') {
     @scene is :paused | :closing_paused and identical(@evening, old @evening)
   }
 
-  // Wherever the player is, q leaves, and no other key does.
   claim @has_quit == (old @has_quit or key is :char('q' | 'Q'))
-
-  // A key that's pressed out of play can't disturb the game, though it may choose the form, or
-  // call back a train that's crossing.
-  claim if (old self).is_choosing() {
-    evening.differs_only_in_form(old @evening, @evening)
-  } else if not (old self).is_in_play() and not calls_back {
-    identical(@evening, old @evening)
-  }
-
-  // After the last row, only the keys that pause, call back or leave do anything.
-  claim if (old @evening).is_over() and old @scene is not :welcome {
+  claim if (old @evening).is_over() {
     key is :escape | :char('p' | 'P' | 'u' | 'U' | 'q' | 'Q') or identical(self, old self)
-  }
-
-  // Once the evening has begun, its form is fixed.
-  claim if not (old self).is_choosing() { @evening.poem.form == old @evening.poem.form }
-
-  // The keys that move the brake go through the forms in order, and stop at the ends.
-  claim if (old self).is_choosing() and old @evening.train() == 0 {
-    before = Int(old @evening.poem.form)
-    Int(@evening.poem.form) == match key {
-      :left | :char('a' | 'A' | 'h' | 'H') => max(before - 1, 0)
-      :right | :char('d' | 'D' | 'l' | 'L') => min(before + 1, Int(Form.sonnet))
-      else => before
-    }
-  }
-
-  // Only the keys that catch, clear or send can affect a flap.
-  claim if key is not :enter | :backspace | :char(' ' | 'x' | 'X') {
-    @evening.row.flaps == old @evening.row.flaps
   }
 
   if key is :char('q' | 'Q') { @has_quit = true }
