@@ -6,62 +6,19 @@
 import io
 import screen_io { ScreenIo }
 import tasks
-import extra/tui { Display, InputParser }
+import extra/tui { Display }
 import ./app { App }
 import ./book
+import ./keyboard { Input, Keyboard }
 import ./row
 import ./view
-
-const read_size = 4096
 
 // Keys get this long even when a tick is overdue, so that a slow terminal can't shut them out.
 const min_wait = 5ms
 
-// A paste whose closing mark never comes is over once nothing has arrived for this long.
-const paste_timeout = 2s
-
-const ctrl_c: u8 = 3
-
 pub table Ending | exit_code: u8 {
   quit           | 0
   interrupted    | 130  // as a shell reports Ctrl-C
-}
-
-type Keyboard {
-  parser: InputParser = InputParser(read_size),
-  last_input: MonotonicTime,
-  has_read_ctrl_c: Bool = false,
-}
-
-type Input = event(tui.Event) | part_of_event | nothing | closed
-
-// Returns one event, waiting until something is typed or the wait is interrupted.
-fn Keyboard.next(edit self) -> Input {
-  if @parser.next_without_alt() is some(event) { return :event(event) }
-  if @has_read_ctrl_c { return :event(:key(:char('c'), :ctrl)) }
-
-  // This is measured before the read, since more may arrive if the game is stopped during that.
-  was_quiet = Clock.monotonic() - @last_input >= paste_timeout
-  match ScreenIo.read(read_size) {
-    :bytes(bytes) => {
-      // The parser never gets Ctrl-C, which it would take for part of an unfinished paste.
-      (keys, after_ctrl_c) = bytes.cut(ctrl_c)
-      @parser.push(keys)
-      @has_read_ctrl_c = after_ctrl_c is not none
-      @last_input = Clock.monotonic()
-      return if @parser.next_without_alt() is some(event) { :event(event) } else { :part_of_event }
-    }
-    :timed_out if was_quiet and @parser.bytes_to_end_paste() is not none => {
-      @parser = InputParser(read_size)
-    }
-    :timed_out | :canceled => {
-      waited = Clock.monotonic() - @last_input
-      if @parser.next_timeout() is some(limit) and waited >= limit { @parser.flush() }
-    }
-    :closed | :malformed => return :closed
-  }
-
-  if @parser.next_without_alt() is some(event) { :event(event) } else { :nothing }
 }
 
 // It writes nothing as it ends, since a frozen terminal would keep the poem from being saved.
@@ -85,7 +42,7 @@ pub fn run(edit state: App, tick: Duration, poems: Path) -> Ending {
 
   state.save = :not_due
   var display = Display(tui.Modes { palette: ScreenIo.palette() })
-  var keyboard = Keyboard { last_input: Clock.monotonic() }, next_tick = Clock.monotonic() + tick
+  var keys = Keyboard(), next_tick = Clock.monotonic() + tick
   while not tasks.is_canceled() {
     invariant (state.save is :saved) == (io.append_lines returned _)
     invariant if state.save is not :not_due {
@@ -96,34 +53,16 @@ pub fn run(edit state: App, tick: Duration, poems: Path) -> Ending {
 
     round_start = Clock.monotonic()
     state.save = book.save_if_due(poems, state.evening, state.save)
-    size = ScreenIo.size()
-    state.set_room(view.has_room(size))
-
-    // Unlike `ScreenIo.draw`, this gives up on a frozen terminal once a signal has come.
-    io.write_stdout(display.draw(view.draw(state, size))) catch _ { return :interrupted }
+    paint(edit display, edit state) catch _ { return :interrupted }
     wait = max(next_tick - Clock.monotonic(), min_wait)
-    input = tasks.limit_waits(wait, () => {
-      tasks.cancel_when_with(
-        edit display,
-        () => keyboard.next(),
-        lent => {
-          if ScreenIo.wait_for_resize() is :resized { lent.invalidate() }
-        },
-      )
-    })
-
+    input = wait_for_input(edit keys, edit display, wait)
     timed_train = state.timed_train()
     match input {
-      :closed | :event(:key(:char('c'), :ctrl)) => return :interrupted
-      :event(:key(:char('l'), :ctrl)) => display.invalidate()
-      :event(:key(:char('z'), :ctrl)) => {
-        state.pause()
-        ScreenIo.write(display.restore())
-        _ = ScreenIo.suspend()
-      }
-      :event(:key(:char('h'), :ctrl)) => state.press(:backspace)  // as some terminals send it
-      :event(:key(key, :plain)) => state.press(key)
-      :event(_) | :part_of_event | :nothing => {}
+      :key(key) => state.press(key)
+      :interrupt => return :interrupted
+      :repaint => display.invalidate()
+      :suspend => suspend(edit display, edit state)
+      :ignored | :nothing => {}
     }
 
     // A save that has begun gets the whole of its wait before q leaves.
@@ -143,4 +82,31 @@ pub fn run(edit state: App, tick: Duration, poems: Path) -> Ending {
   }
 
   :interrupted
+}
+
+fn paint(edit display: Display, edit state: App) {
+  size = ScreenIo.size()
+  state.set_room(view.has_room(size))
+
+  // Unlike `ScreenIo.draw`, this gives up on a frozen terminal once a signal has come.
+  io.write_stdout(display.draw(view.draw(state, size)))
+}
+
+// A change in the terminal's size also ends the wait.
+fn wait_for_input(edit keys: Keyboard, edit display: Display, wait: Duration) -> Input {
+  tasks.limit_waits(wait, () => {
+    tasks.cancel_when_with(
+      edit display,
+      () => keys.next(),
+      lent => {
+        if ScreenIo.wait_for_resize() is :resized { lent.invalidate() }
+      },
+    )
+  })
+}
+
+fn suspend(edit display: Display, edit state: App) {
+  state.pause()
+  ScreenIo.write(display.restore())
+  _ = ScreenIo.suspend()
 }
