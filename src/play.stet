@@ -11,10 +11,8 @@ import ./app { App }
 import ./book
 import ./keyboard { Input, Keyboard }
 import ./row
+import ./ticker { Ticker }
 import ./view
-
-// Keys get this long even when a tick is overdue, so that a slow terminal can't shut them out.
-const min_wait = 5ms
 
 pub table Ending | exit_code: u8 {
   quit           | 0
@@ -42,7 +40,7 @@ pub fn run(edit state: App, tick: Duration, poems: Path) -> Ending {
 
   state.save = :not_due
   var display = Display(tui.Modes { palette: ScreenIo.palette() })
-  var keys = Keyboard(), next_tick = Clock.monotonic() + tick
+  var keys = Keyboard(), ticks = Ticker(tick, state.timed_train(), Clock.monotonic())
   while not tasks.is_canceled() {
     invariant (state.save is :saved) == (io.append_lines returned _)
     invariant if state.save is not :not_due {
@@ -51,12 +49,9 @@ pub fn run(edit state: App, tick: Duration, poems: Path) -> Ending {
         and book.save(text: text) called
     }
 
-    round_start = Clock.monotonic()
     state.save = book.save_if_due(poems, state.evening, state.save)
     paint(edit display, edit state) catch _ { return :interrupted }
-    wait = max(next_tick - Clock.monotonic(), min_wait)
-    input = wait_for_input(edit keys, edit display, wait)
-    timed_train = state.timed_train()
+    input = wait_for_input(edit keys, edit display, ticks.time_to_wait(Clock.monotonic()))
     match input {
       :key(key) => state.press(key)
       :interrupt => return :interrupted
@@ -68,17 +63,8 @@ pub fn run(edit state: App, tick: Duration, poems: Path) -> Ending {
     // A save that has begun gets the whole of its wait before q leaves.
     if state.has_quit and state.save is not :waiting(_) { return :quit }
 
-    // After a stall the game carries on where it was, and doesn't rush to catch up. But ticks that
-    // were only held up by a run of keys are made up, so that the train is on time.
-    now = Clock.monotonic()
-    if now - max(round_start, next_tick) >= tick { next_tick = now }
-    if input is :nothing and now >= next_tick {
-      state.tick()
-      next_tick += tick
-    }
-
-    // Whenever a train's time starts or stops, any ticks that are still held up are dropped.
-    if state.timed_train() != timed_train { next_tick = Clock.monotonic() + tick }
+    if ticks.take_tick(Clock.monotonic(), has_input: input is not :nothing) { state.tick() }
+    ticks.follow(state.timed_train(), Clock.monotonic())
   }
 
   :interrupted
